@@ -1,0 +1,45 @@
+// Which chart was in force on each day. Restating the past is only a matter of swapping one
+// History for another, since no person's record mentions a department.
+import ./calendar { Day }
+import ./chart { Change, Chart }
+
+// `chart` is the one in force from `day` on.
+pub data Reorg { day: Day, change: Change, chart: Chart }
+
+pub type History { pub readonly first: Chart, pub readonly reorgs: List<Reorg> }
+  claim every later in 0..@reorgs.size {
+    every earlier in 0..later { @reorgs[earlier].day < @reorgs[later].day }
+  }
+
+pub fn History.new() -> History { History { first: Chart.first(), reorgs: [] } }
+
+// Returns false unless the day is later than that of every reorganization so far.
+pub fn History.reorganize(edit self, day: Day, change: Change) -> Bool {
+  if @reorgs.any(reorg => reorg.day >= day) { return false }
+  @reorgs.push(Reorg { day, change, chart: @today().after(change) })
+  true
+}
+
+// Returns the chart once the first `count` reorganizations have been made.
+pub fn History.chart_after(self, count: Int) -> read Chart {
+  if count == 0 { @first } else { @reorgs[count - 1].chart }
+}
+
+pub fn History.chart_on(self, day: Day) -> read Chart {
+  @chart_after(@reorgs.count(reorg => reorg.day <= day))
+}
+
+pub fn History.today(self) -> read Chart { @chart_after(@reorgs.size) }
+
+// Returns the history as if the first `count` reorganizations had always been in force.
+pub fn History.backdated(self, count: Size) -> History {
+  History { first: @chart_after(count), reorgs: @reorgs[count..] }
+}
+
+// Returns the history as if today's chart had always been in force.
+pub fn History.restated(self) -> History {
+  claim result.reorgs.is_empty()
+  claim every day: Day { result.chart_on(day) == @today() }
+
+  @backdated(@reorgs.size)
+}

@@ -1,0 +1,30 @@
+import ./units { Division }
+
+fn support_moves_twice() -> History {
+  var history = History()
+  expect history.reorganize(10, :reparent(:support, :commercial))
+  expect history.reorganize(20, :reparent(:support, :operations))
+  history
+}
+
+fn parents_of_support(history: History) -> List<Division> {
+  [9, 10, 19, 20].map(day => history.chart_on(day).division_of(:support))
+}
+
+test "a chart is in force from the day of its reorganization" {
+  expect parents_of_support(support_moves_twice())
+    == [:customers, :commercial, :commercial, :operations]
+}
+
+test "backdating a reorganization leaves the later ones on their days" {
+  history = support_moves_twice()
+  expect parents_of_support(history.backdated(1))
+    == [:commercial, :commercial, :commercial, :operations]
+  expect parents_of_support(history.restated()).all(parent => parent == :operations)
+}
+
+test "a reorganization that's out of order is refused" {
+  var history = support_moves_twice()
+  expect not history.reorganize(each(5, 20), :merge(:brand, :marketing))
+  expect history == support_moves_twice()
+}
