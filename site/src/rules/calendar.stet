@@ -2,7 +2,7 @@
 import time
 
 // Days are counted from 1 January 1970.
-pub type Day = Int
+pub type Day = time.DayNumber
 
 const first_year = 2022
 pub const month_count = 60

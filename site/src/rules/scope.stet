@@ -1,0 +1,55 @@
+// Who is being counted: the people in one group, under one history of charts, with some length of
+// service.
+import ./calendar { Day }
+import ./history { History }
+import ./person { Person }
+import ./service { Service }
+import ./units { Department, Group, Team }
+
+pub data Scope { history: History, group: Group, service: Service = Service {} }
+
+pub fn Scope.has_team(self, team: Team, day: Day) -> Bool {
+  @history.chart_on(day).contains(@group, team)
+}
+
+pub fn Scope.has_service(self, person: Person, day: Day) -> Bool {
+  @service.has(day - person.hired())
+}
+
+pub fn Scope.counts(self, person: Person, day: Day) -> Bool {
+  person.team_on(day) is some(team) and @has_service(person, day) and @has_team(team, day)
+}
+
+pub fn Scope.headcount(self, people: [Person], day: Day) -> Int {
+  people.count(person => @counts(person, day))
+}
+
+// This looks at every stint on the record, and not just at the one that `team_on` finds.
+spec fn belongs_to(person: Person, department: Department, history: History, day: Day) -> Bool {
+  any stint in person.stints {
+    stint.has(day) and history.chart_on(day).contains(:department(department), stint.team)
+  }
+}
+
+pub proof fn nobody_is_in_two_departments(
+  person: Person,
+  one: Department,
+  other: Department,
+  history: History,
+  day: Day,
+) {
+  claim if belongs_to(person, one, history, day) and belongs_to(person, other, history, day) {
+    one == other
+  }
+}
+
+pub proof fn a_department_counts_its_own_people(
+  scope: Scope,
+  department: Department,
+  person: Person,
+  day: Day,
+) {
+  require scope.group == :department(department)
+  claim scope.counts(person, day)
+    == (belongs_to(person, department, scope.history, day) and scope.has_service(person, day))
+}
