@@ -11,12 +11,12 @@ const month_names: List<Text> = [
   "Jan", "Feb", "Mar", "Apr", "May", "Jun", "Jul", "Aug", "Sep", "Oct", "Nov", "Dec",
 ]
 
-// A run of whole days, with both ends included.
-pub data Period { first: Day, last: Day } where first <= last
+// A run of whole days. `eve` is the day before the first, when the starting headcount is taken.
+pub data Period { eve: Day, last: Day } where eve < last
 
-pub fn Period.has(self, day: Day) -> Bool { @first <= day <= @last }
+pub fn Period.has(self, day: Day) -> Bool { @eve < day <= @last }
 
-pub fn Period.days(self) -> Int { @last - @first + 1 }
+pub fn Period.days(self) -> Int { @last - @eve }
 
 // Months are counted from the first one in the records.
 pub fn first_day_of(month: Int) -> Day {
@@ -25,7 +25,7 @@ pub fn first_day_of(month: Int) -> Day {
 }
 
 pub fn months(first: Int, last: Int) -> Period {
-  Period { first: first_day_of(first), last: first_day_of(last + 1) - 1 }
+  Period { eve: first_day_of(first) - 1, last: first_day_of(last + 1) - 1 }
 }
 
 pub fn year_of(month: Int) -> Int { first_year + month.floor_div(12) }
@@ -41,6 +41,6 @@ pub fn day_label(day: Day) -> Text {
   "{date.day} {month_names[date.month - 1]} {date.year}"
 }
 
-expect day_label(months(0, month_count - 1).first) == "1 Jan 2022"
+expect day_label(months(0, month_count - 1).eve) == "31 Dec 2021"
 expect day_label(months(0, month_count - 1).last) == "31 Dec 2026"
 expect month_label(25) == "Feb 2024" and months(25, 25).days() == 29

@@ -25,9 +25,10 @@ pub fn History.chart_after(self, count: Int) -> read Chart {
   if count == 0 { @first } else { @reorgs[count - 1].chart }
 }
 
-pub fn History.chart_on(self, day: Day) -> read Chart {
-  @chart_after(@reorgs.count(reorg => reorg.day <= day))
-}
+// Returns how many reorganizations have been made by this day.
+pub fn History.made_by(self, day: Day) -> Int { @reorgs.count(reorg => reorg.day <= day) }
+
+pub fn History.chart_on(self, day: Day) -> read Chart { @chart_after(@made_by(day)) }
 
 pub fn History.today(self) -> read Chart { @chart_after(@reorgs.size) }
 

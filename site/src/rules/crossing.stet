@@ -1,0 +1,107 @@
+// Every way in which a person comes into a scope or goes out of it.
+import ./calendar { Day }
+import ./person { Person }
+import ./scope { Scope }
+import ./units { Team }
+
+pub table Flow | label: Str      | sign: Int {
+  hire         | "Hires"         | 1
+  transfer_in  | "Transfers in"  | 1
+  redrawn_in   | "Redrawn in"    | 1
+  aged_in      | "Aged in"       | 1
+  departure    | "Departures"    | -1
+  transfer_out | "Transfers out" | -1
+  redrawn_out  | "Redrawn out"   | -1
+  aged_out     | "Aged out"      | -1
+}
+
+// `from` is none for a hire, and `to` for a departure. They only differ otherwise in a transfer.
+pub data Crossing { person_id: Int, day: Day, flow: Flow, from: Team?, to: Team? }
+
+pub spec fn net(crossings: [Crossing]) -> Int { crossings.sum(crossing => crossing.flow.sign) }
+
+pub fn count_of(crossings: [Crossing], flow: Flow) -> Int {
+  crossings.count(crossing => crossing.flow == flow)
+}
+
+// What each flow means. Several things can fall on one day, so they're taken in turn. An exit comes
+// first, and is charged to where the person last worked. Then service grows, then the chart is
+// redrawn, and then people move.
+pub spec fn happens(flow: Flow, scope: Scope, person: Person, eve: Day, day: Day) -> Bool {
+  (before, after) = (person.team_on(eve), person.team_on(day))
+  serves = scope.has_service(person, day)
+  match flow {
+    :hire => before is none and scope.counts(person, day)
+    :departure => after is none and scope.counts(person, eve)
+    :aged_in => before is some(team)
+      and after is not none
+      and scope.has_team(team, eve)
+      and serves
+      and not scope.has_service(person, eve)
+    :aged_out => after is not none and scope.counts(person, eve) and not serves
+    :redrawn_in => before is some(team)
+      and after is not none
+      and serves
+      and not scope.has_team(team, eve)
+      and scope.has_team(team, day)
+    :redrawn_out => before is some(team)
+      and after is not none
+      and serves
+      and scope.has_team(team, eve)
+      and not scope.has_team(team, day)
+    :transfer_in => before is some(from)
+      and after is some(to)
+      and serves
+      and not scope.has_team(from, day)
+      and scope.has_team(to, day)
+    :transfer_out => before is some(from)
+      and after is some(to)
+      and serves
+      and scope.has_team(from, day)
+      and not scope.has_team(to, day)
+  }
+}
+
+// Returns what happens to a person between the day before and this one.
+pub fn crossings_on(scope: Scope, person: Person, day: Day) -> List<Crossing> {
+  claim Int(scope.counts(person, day - 1)) + net(result) == Int(scope.counts(person, day))
+  claim every flow: Flow {
+    count_of(result, flow) == Int(happens(flow, scope, person, day - 1, day))
+  }
+
+  eve: Day = day - 1
+  served = scope.has_service(person, eve)
+  serves = scope.has_service(person, day)
+  person_id = person.id
+  var found = List<Crossing>()
+  match (person.team_on(eve), person.team_on(day)) {
+    (none, none) => {}
+    (none, some(to)) => if serves and scope.has_team(to, day) {
+      found.push(Crossing { person_id, day, flow: :hire, from: none, to })
+    }
+    (some(from), none) => if served and scope.has_team(from, eve) {
+      found.push(Crossing { person_id, day, flow: :departure, from, to: none })
+    }
+    (some(from), some(to)) => {
+      was_inside = scope.has_team(from, eve)
+      is_drawn_inside = scope.has_team(from, day)
+      ends_inside = scope.has_team(to, day)
+      if was_inside and served != serves {
+        flow: Flow = if serves { :aged_in } else { :aged_out }
+        found.push(Crossing { person_id, day, flow, from, to: from })
+      }
+
+      if serves and was_inside != is_drawn_inside {
+        flow: Flow = if is_drawn_inside { :redrawn_in } else { :redrawn_out }
+        found.push(Crossing { person_id, day, flow, from, to: from })
+      }
+
+      if serves and is_drawn_inside != ends_inside {
+        flow: Flow = if ends_inside { :transfer_in } else { :transfer_out }
+        found.push(Crossing { person_id, day, flow, from, to })
+      }
+    }
+  }
+
+  found
+}

@@ -1,0 +1,112 @@
+// Finds all of a period's crossings. It skips the days on which nothing can happen to a person, and
+// is proved to find just what a look at every day would.
+import ./calendar { Day, Period }
+import ./crossing { Crossing, Flow, count_of, crossings_on, happens, net }
+import ./person { Person }
+import ./scope { Scope }
+
+// The number of days after `eve`, up to `last`, on which this flow happens to the person.
+pub spec fn times(flow: Flow, scope: Scope, person: Person, eve: Day, last: Day) -> Int {
+  decreases max(last - eve, 0)
+
+  if last <= eve { return 0 }
+  times(flow, scope, person, eve, last - 1) + Int(happens(flow, scope, person, last - 1, last))
+}
+
+spec fn is_unchanged(scope: Scope, person: Person, since: Day, day: Day) -> Bool {
+  person.team_on(day) == person.team_on(since)
+    and scope.history.made_by(day) == scope.history.made_by(since)
+    and scope.has_service(person, day) == scope.has_service(person, since)
+}
+
+// Returns the next day on which anything could happen to the person, or `limit` if that's sooner.
+fn next_eventful_day(scope: Scope, person: Person, day: Day, limit: Day) -> Day {
+  require day < limit
+  claim day < result <= limit
+  claim every quiet in day..result { is_unchanged(scope, person, day, quiet) }
+
+  var next = limit
+  for at, stint in person.stints {
+    invariant day < next <= limit
+    invariant every done in person.stints[..at] {
+      every quiet in day..next { done.has(quiet) == done.has(day) }
+    }
+
+    if day < stint.from < next { next = stint.from }
+    if stint.until is some(until) and day < until < next { next = until }
+  }
+
+  spec next_on_record = next
+  for at, reorg in scope.history.reorgs {
+    invariant day < next <= next_on_record
+    invariant every done in scope.history.reorgs[..at] { not (day < done.day < next) }
+
+    if day < reorg.day < next { next = reorg.day }
+  }
+
+  hired = person.hired()
+  if day - hired < scope.service.least < next - hired { next = hired + scope.service.least }
+  if scope.service.below is some(below) and day - hired < below < next - hired {
+    next = hired + below
+  }
+
+  next
+}
+
+fn crossings_of(scope: Scope, person: Person, period: Period) -> List<Crossing> {
+  claim Int(scope.counts(person, period.eve)) + net(result)
+    == Int(scope.counts(person, period.last))
+  claim every flow: Flow {
+    count_of(result, flow) == times(flow, scope, person, period.eve, period.last)
+  }
+
+  var found = List<Crossing>(), day = period.eve
+  while day < period.last {
+    invariant period.eve <= day <= period.last
+    invariant Int(scope.counts(person, period.eve)) + net(found) == Int(scope.counts(person, day))
+    invariant every flow: Flow {
+      count_of(found, flow) == times(flow, scope, person, period.eve, day)
+    }
+
+    next = next_eventful_day(scope, person, day, period.last)
+    proof quiet_days_add_nothing(scope, person, period.eve, day, next - 1)
+    found.append(crossings_on(scope, person, next))
+    day = next
+  }
+
+  found
+}
+
+proof fn quiet_days_add_nothing(scope: Scope, person: Person, eve: Day, since: Day, last: Day) {
+  require eve <= since <= last
+  decreases last - since
+  require every quiet in since..=last { is_unchanged(scope, person, since, quiet) }
+  claim every flow: Flow {
+    times(flow, scope, person, eve, last) == times(flow, scope, person, eve, since)
+  }
+
+  if since < last { quiet_days_add_nothing(scope, person, eve, since, last - 1) }
+}
+
+// Returns the crossings one person after another.
+pub fn crossings(scope: Scope, people: [Person], period: Period) -> List<Crossing> {
+  claim scope.headcount(people, period.eve) + net(result) == scope.headcount(people, period.last)
+  claim every flow: Flow {
+    count_of(result, flow)
+      == people.sum(person => times(flow, scope, person, period.eve, period.last))
+  }
+
+  var found = List<Crossing>()
+  for at, person in people {
+    invariant scope.headcount(people[..at], period.eve) + net(found)
+      == scope.headcount(people[..at], period.last)
+    invariant every flow: Flow {
+      count_of(found, flow)
+        == people[..at].sum(done => times(flow, scope, done, period.eve, period.last))
+    }
+
+    found.append(crossings_of(scope, person, period))
+  }
+
+  found
+}

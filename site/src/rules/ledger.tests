@@ -1,0 +1,45 @@
+import ./service { Service }
+import ./small_company
+import ./units { Group }
+
+fn scope_of(group: Group) -> Scope { Scope { history: small_company.history(), group } }
+
+fn story(scope: Scope) -> List<Text> { story_of(small_company.people(), scope) }
+
+fn story_of(people: [Person], scope: Scope) -> List<Text> {
+  found = crossings(scope, people, Period { eve: 0, last: 100 })
+  found.map(it => "{people[it.person_id].name} {it.flow.name} {it.day}")
+}
+
+test "a move is a transfer only for the groups whose edge it crosses" {
+  ada = [small_company.people()[0]]
+  expect story_of(ada, scope_of(:team(:telesales))) == ["Ada transfer_in 10", "Ada transfer_out 20"]
+  expect story_of(ada, scope_of(:department(:sales))) == ["Ada transfer_out 20"]
+  expect story_of(ada, scope_of(:division(:commercial))) == ["Ada transfer_out 31"]
+  expect story_of(ada, scope_of(:company)).is_empty()
+}
+
+test "restating removes the redrawing, and brings a team's past with it" {
+  scope = scope_of(:division(:commercial))
+  expect story(scope)
+    == ["Ada transfer_out 31", "Cam redrawn_in 50", "Dee hire 60", "Dee departure 90"]
+  expect story(Scope { ..scope, history: scope.history.restated() })
+    == ["Ada transfer_out 31", "Ben departure 41", "Dee hire 60", "Dee departure 90"]
+}
+
+test "people age into and out of a length of service" {
+  scope = Scope { ..scope_of(:company), service: Service { least: 30, below: 183 } }
+
+  // Dee leaves on the very day that she would have reached 30 days.
+  expect story(scope) == ["Ben aged_in 20", "Ben departure 41", "Cam aged_out 83"]
+}
+
+test "on the day of a reorganization, an exit comes before it and a move after it" {
+  var eve = Person.hire(0, "Eve", :live_chat, 0), fay = Person.hire(1, "Fay", :live_chat, 0)
+  expect eve.leave(:resigned, 50) and fay.move_to(:repairs, 50)
+  people = [eve, fay, Person.hire(2, "Gus", :live_chat, 50)]
+  expect story_of(people, scope_of(:division(:customers)))
+    == ["Eve departure 50", "Fay redrawn_out 50", "Fay transfer_in 50"]
+  expect story_of(people, scope_of(:division(:commercial)))
+    == ["Fay redrawn_in 50", "Fay transfer_out 50", "Gus hire 50"]
+}
