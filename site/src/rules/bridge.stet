@@ -1,0 +1,122 @@
+// A headcount bridge: how a scope got from its starting headcount to its ending one.
+import ./calendar { Day, Period }
+import ./crossing { Crossing, Flow, count_of, net }
+import ./history { History }
+import ./ledger { times }
+import ./person { Person }
+import ./scope { Scope }
+
+const days_in_year = 365.25
+
+// `person_days` is the sum of every day's headcount.
+pub type Bridge {
+  pub readonly start: Int,
+  pub readonly end: Int,
+  pub readonly person_days: Int,
+  counts: List<Int>,
+}
+  claim @counts.size == Flow.all.size
+  claim @start + joiners_in(@counts) - leavers_in(@counts) == @end
+
+spec fn joiners_in(counts: [Int]) -> Int {
+  require counts.size == Flow.all.size
+
+  counts[Int(Flow.hire)]
+    + counts[Int(Flow.transfer_in)]
+    + counts[Int(Flow.redrawn_in)]
+    + counts[Int(Flow.aged_in)]
+}
+
+spec fn leavers_in(counts: [Int]) -> Int {
+  require counts.size == Flow.all.size
+
+  counts[Int(Flow.departure)]
+    + counts[Int(Flow.transfer_out)]
+    + counts[Int(Flow.redrawn_out)]
+    + counts[Int(Flow.aged_out)]
+}
+
+// Both ends are counted from the records, so neither is a figure put in to make the rest balance.
+pub fn Bridge.new(scope: Scope, people: [Person], period: Period) -> Bridge {
+  claim result.start == scope.headcount(people, period.eve)
+  claim result.end == scope.headcount(people, period.last)
+  claim every flow: Flow {
+    result.count(flow) == people.sum(person => times(flow, scope, person, period.eve, period.last))
+  }
+
+  found = ledger.crossings(scope, people, period)
+  proof net_by_flow(found)
+  start = scope.headcount(people, period.eve)
+  Bridge {
+    start,
+    end: scope.headcount(people, period.last),
+    person_days: person_days(start, found, period),
+    counts: Flow.all.map(flow => count_of(found, flow)),
+  }
+}
+
+pub fn Bridge.count(self, flow: Flow) -> Int { @counts[Int(flow)] }
+
+// Turnover counts only the people who left the company.
+pub fn Bridge.turnover(self) -> F64? { yearly_rate(@count(:departure), @person_days) }
+
+// What turnover would seem to be to someone who took every name that left the group for a
+// departure.
+pub fn Bridge.apparent_turnover(self) -> F64? {
+  yearly_rate(@count(:departure) + @count(:transfer_out) + @count(:redrawn_out), @person_days)
+}
+
+// Each crossing changes the headcount from its own day to the end of the period.
+pub fn person_days(start: Int, crossings: [Crossing], period: Period) -> Int {
+  start * period.days() + crossings.sum(it => it.flow.sign * (period.last - it.day + 1))
+}
+
+// Returns a count as a yearly percentage of the average headcount, or none if there was nobody.
+pub fn yearly_rate(count: Int, person_days: Int) -> F64? {
+  if person_days == 0 { return none }
+  100.0 * F64(count) * days_in_year / F64(person_days)
+}
+
+proof fn net_by_flow(crossings: [Crossing]) {
+  claim net(crossings)
+    == count_of(crossings, :hire)
+      + count_of(crossings, :transfer_in)
+      + count_of(crossings, :redrawn_in)
+      + count_of(crossings, :aged_in)
+      - count_of(crossings, :departure)
+      - count_of(crossings, :transfer_out)
+      - count_of(crossings, :redrawn_out)
+      - count_of(crossings, :aged_out)
+}
+
+pub proof fn nobody_transfers_across_the_company(
+  scope: Scope,
+  person: Person,
+  eve: Day,
+  last: Day,
+) {
+  require scope.group == :company
+  claim times(:transfer_in, scope, person, eve, last) == 0
+  claim times(:transfer_out, scope, person, eve, last) == 0
+}
+
+pub proof fn restating_leaves_no_redrawing(scope: Scope, person: Person, eve: Day, last: Day) {
+  require scope.history.reorgs.is_empty()
+  claim times(:redrawn_in, scope, person, eve, last) == 0
+  claim times(:redrawn_out, scope, person, eve, last) == 0
+}
+
+// So restating can't hide a departure, or invent one.
+pub proof fn no_chart_changes_the_company_totals(
+  scope: Scope,
+  other: History,
+  flow: Flow,
+  person: Person,
+  eve: Day,
+  last: Day,
+) {
+  require scope.group == :company
+  claim scope.counts(person, last) == Scope { ..scope, history: other }.counts(person, last)
+  claim times(flow, scope, person, eve, last)
+    == times(flow, Scope { ..scope, history: other }, person, eve, last)
+}
