@@ -1,0 +1,17 @@
+import random
+import ../rules/history { History }
+import ../rules/person { Person }
+import ./names
+import ./reorgs
+import ./staff
+
+// A person's id is their position in `people`.
+pub data Company { name: Text, history: History, people: List<Person> }
+
+// The same seed always gives the same company.
+pub fn invent(seed: Int) -> Company {
+  var rng = random.new(seed)
+  history = reorgs.invent_history(edit rng)
+  people = staff.invent_people(edit rng, history)
+  Company { name: names.company_name(seed), history, people }
+}
