@@ -110,3 +110,14 @@ pub fn crossings(scope: Scope, people: [Person], period: Period) -> List<Crossin
 
   found
 }
+
+// Counts the moves that began and ended inside the scope, and so aren't transfers.
+pub fn moves_inside(scope: Scope, people: [Person], period: Period) -> Int {
+  people.sum(person => person.stints[1..].count(stint => {
+    day = stint.from
+    period.has(day)
+      and scope.counts(person, day)
+      and person.team_on(day - 1) is some(from)
+      and scope.has_team(from, day)
+  }))
+}

@@ -43,3 +43,11 @@ test "on the day of a reorganization, an exit comes before it and a move after i
   expect story_of(people, scope_of(:division(:commercial)))
     == ["Fay redrawn_in 50", "Fay transfer_out 50", "Gus hire 50"]
 }
+
+test "the moves that stay inside a group are counted apart" {
+  groups: List<Group> = [:team(:telesales), :department(:sales), :division(:commercial), :company]
+  people = small_company.people()
+  expect groups.map(group => moves_inside(scope_of(group), people, Period { eve: 0, last: 100 }))
+    == [0, 1, 2, 3]
+  expect moves_inside(scope_of(:company), people, Period { eve: 10, last: 20 }) == 1
+}

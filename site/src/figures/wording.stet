@@ -1,0 +1,17 @@
+// How numbers are written.
+
+pub fn signed(count: Int) -> Text {
+  sign = if count > 0 { "+" } else if count < 0 { "−" } else { "" }
+  "{sign}{count.abs().with_commas()}"
+}
+
+pub fn percent(rate: F64?) -> Text {
+  known = rate else return "–"
+  "{known.to_fixed(1)}%"
+}
+
+pub fn people(count: Int) -> Text { count.with_noun("person", "people") }
+
+expect [1200, 0, -3].map(signed) == ["+1,200", "0", "−3"]
+expect percent(12.34) == "12.3%" and percent(none) == "–"
+expect people(1) == "1 person" and people(1200) == "1,200 people"

@@ -1,0 +1,64 @@
+// All that the analyst has chosen, and how it's written in the page's address.
+import ./rules/calendar { Period }
+import ./rules/service { Band, Service }
+import ./rules/units { Group, all_groups }
+
+// Some neighboring months or bands of service, by position, with both ends included.
+pub data Run { first: Int, last: Int } where first <= last
+
+pub fn Run.between(one: Int, other: Int) -> Run {
+  Run { first: min(one, other), last: max(one, other) }
+}
+
+pub fn Run.has(self, position: Int) -> Bool { @first <= position <= @last }
+
+pub fn Run.size(self) -> Int { @last - @first + 1 }
+
+pub const all_months = Run { first: 0, last: calendar.month_count - 1 }
+pub const all_bands = Run { first: 0, last: Band.all.size - 1 }
+
+pub data Selection {
+  seed: u32 = 0,
+  group: Group = :company,
+  months: Run = Run { first: 12, last: 35 },
+  bands: Run = all_bands,
+  is_restated: Bool = false,
+}
+
+pub fn period_of(months: Run) -> Period { calendar.months(months.first, months.last) }
+
+pub fn service_of(bands: Run) -> Service { service.bands(bands.first, bands.last) }
+
+pub fn months_label(months: Run) -> Text {
+  first = calendar.month_label(months.first)
+  if months.size() == 1 { first } else { "{first} – {calendar.month_label(months.last)}" }
+}
+
+pub fn Selection.address(self) -> Href {
+  months = "{@months.first}-{@months.last}"
+  bands = "{@bands.first}-{@bands.last}"
+  chart = if @is_restated { "today" } else { "then" }
+  "?company={@seed}&group={@group.label()}&months={months}&service={bands}&chart={chart}"
+}
+
+// An address can be typed by hand, so any part of it that makes no sense gets its default.
+pub fn Selection.from_address(query: fn(Str) -> Text?) -> Selection {
+  usual = Selection {}
+  label = query("group")
+  Selection {
+    seed: read_seed(query("company")) else usual.seed,
+    group: all_groups.first_where(group => group.label() == label) else usual.group,
+    months: read_run(query("months"), all_months) else usual.months,
+    bands: read_run(query("service"), all_bands) else usual.bands,
+    is_restated: query("chart") == "today",
+  }
+}
+
+fn read_seed(text: Text?) -> u32? { u32.of(try text?.to_int()) }
+
+fn read_run(text: Text?, limits: Run) -> Run? {
+  written = try text
+  (before, after) = written.cut('-')
+  (first, last) = (try before.to_int(), try after?.to_int())
+  if limits.has(first) and limits.has(last) { Run.between(first, last) } else { none }
+}

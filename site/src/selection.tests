@@ -1,0 +1,26 @@
+fn read(pairs: [(Text, Text)]) -> Selection {
+  Selection.from_address(name => pairs.first_where(pair => pair.0 == name)?.1)
+}
+
+test "an address gives every part of a selection" {
+  pairs: List<(Text, Text)> = [
+    ("company", "7"), ("group", "Live chat"), ("months", "59-3"), ("service", "1-2"),
+    ("chart", "today"),
+  ]
+  expect read(pairs) == Selection {
+    seed: 7,
+    group: :team(:live_chat),
+    months: Run { first: 3, last: 59 },
+    bands: Run { first: 1, last: 2 },
+    is_restated: true,
+  }
+}
+
+test "nonsense in an address is ignored" {
+  name = each("company", "group", "months", "service", "chart")
+  expect read([(name, each("", "x", "-1", "3-", "0-60", "1--2", "99999999999999999999"))])
+    == Selection {}
+}
+
+expect months_label(Run { first: 2, last: 2 }) == "Mar 2022"
+expect months_label(all_months) == "Jan 2022 – Dec 2026"

@@ -1,0 +1,43 @@
+// The selection lives in the address, so a link shares a view and Back undoes a step.
+import router
+import ./invent/company { invent }
+import ./rules/bridge { Bridge }
+import ./rules/scope { Scope }
+import ./selection { Run, Selection, period_of, service_of }
+
+live shown = Selection.from_address(name => router.query(name))
+
+live seed = @shown.seed
+pub live group = @shown.group
+pub live months = @shown.months
+pub live bands = @shown.bands
+pub live is_restated = @shown.is_restated
+
+live invented = invent(@seed)
+pub live company_name = @invented.name
+pub live people = @invented.people
+pub live history = @invented.history
+pub live period = period_of(@months)
+
+pub live scope_then = Scope { history: @history, group: @group, service: service_of(@bands) }
+pub live scope_today = Scope { ..@scope_then, history: @history.restated() }
+pub live bridge_then = Bridge(@scope_then, @people, @period)
+pub live bridge_today = Bridge(@scope_today, @people, @period)
+
+// The charts are drawn under the chart that the switch has chosen, and compared with the other.
+pub live shown_scope = if @is_restated { @scope_today } else { @scope_then }
+pub live other_scope = if @is_restated { @scope_then } else { @scope_today }
+pub live shown_bridge = if @is_restated { @bridge_today } else { @bridge_then }
+pub live other_bridge = if @is_restated { @bridge_then } else { @bridge_today }
+pub live shown_basis = basis_label(@is_restated)
+pub live other_basis = basis_label(not @is_restated)
+
+pub fn basis_label(is_today: Bool) -> Text {
+  if is_today { "Today’s chart" } else { "As it was" }
+}
+
+fn show(next: Selection) {
+  if next != @shown { router.step(next.address()) }
+}
+
+pub fn set_restated(is_on: Bool) { show(Selection { ..@shown, is_restated: is_on }) }

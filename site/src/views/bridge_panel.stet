@@ -1,0 +1,52 @@
+import ../figures/axis { Axis }
+import ../figures/waterfall
+import ../figures/wording { signed }
+import ../rules/calendar { Day }
+import ../rules/ledger
+import ../selection { all_bands }
+import ../state
+
+pub view BridgePanel() {
+  live has_aging = state.bands != all_bands
+  live steps = waterfall.steps(state.shown_bridge, @has_aging)
+  live peak = max(@steps.map(step => step.after).max() else 0, 1)
+  live scale = Axis { step: @peak, top: @peak }
+  live moves = ledger.moves_inside(state.shown_scope, state.people, state.period)
+
+  <section class="panel" id="bridge">
+    <header>
+      <h2>"Headcount bridge"</h2>
+      <p>"Start + joiners − leavers = end"</p>
+    </header>
+    <ol class="waterfall">
+      <Total label="Start" day={state.period.eve} count={state.shown_bridge.start} scale={@scale}/>
+      for step in @steps {
+        <li
+          class="flow-{step.flow.name}"
+          class.falling={step.flow.sign < 0}
+          style.--base="{@scale.height(F64(min(step.before, step.after)))}%"
+          style.--size="{@scale.height(F64((step.after - step.before).abs()))}%"
+        >
+          <span class="name">{step.flow.label}</span>
+          <div class="track"><div class="bar"><b>{signed(step.after - step.before)}</b></div></div>
+        </li>
+      }
+      <Total label="End" day={state.period.last} count={state.shown_bridge.end} scale={@scale}/>
+    </ol>
+    <p class="note">
+      "Not counted as transfers: {@moves.with_noun("move", "moves")} that stayed inside this group."
+      if @has_aging {
+        " People age in and out as their service enters and passes your range."
+      }
+    </p>
+  </section>
+}
+
+view Total(label: Str, day: Day, count: Int, scale: Axis) {
+  <li class="total" style.--base="0%" style.--size="{scale.height(F64(count))}%">
+    <span class="name">{label}</span>
+    <div class="track" data-tip="At the close of {calendar.day_label(day)}">
+      <div class="bar"><b>{count.with_commas()}</b></div>
+    </div>
+  </li>
+}

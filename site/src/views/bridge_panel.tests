@@ -1,0 +1,56 @@
+import test_tabs { css, open_tab }
+import ../invent/company { invent }
+import ../roll_call { Question, Tally, minus, plus, tally }
+import ./drawn { percentage }
+
+with test_tabs
+
+fn bars(it: Tally) -> List<Text> {
+  [
+    it.start.with_commas(),
+    plus(it.hires),
+    plus(it.transfers_in),
+    plus(it.redrawn_in),
+    minus(it.departures),
+    minus(it.transfers_out),
+    minus(it.redrawn_out),
+    it.end.with_commas(),
+  ]
+}
+
+test "the bridge agrees with a daily roll call, on both charts" {
+  group = each("Company", "Customers", "Sales", "Marketing", "Brand", "Enterprise", "Retail")
+  tab = open_tab("/?group={group}")
+  for is_restated in [false, true] {
+    expected = tally(invent(0), Question { group, is_restated })
+    expect tab.texts(css("#bridge .bar")) == bars(expected)
+    expect tab.has_text(css("#bridge .note"), "transfers: {expected.moves_inside} move")
+    tab.click("Restate on today’s chart")
+  }
+}
+
+test "with a length of service, people age in and out, and each bar starts where the last ended" {
+  tab = open_tab("/?group=Commercial&service=1-2")
+  it = tally(invent(0), Question { group: "Commercial", days_served: (183, 730) })
+  expect tab.texts(css("#bridge .name")).join(", ")
+    == "Start, Hires, Transfers in, Redrawn in, Aged in, Departures, Transfers out, Redrawn out, Aged out, End"
+  changes = [
+    it.start,
+    it.hires,
+    it.transfers_in,
+    it.redrawn_in,
+    it.aged_in,
+    -it.departures,
+    -it.transfers_out,
+    -it.redrawn_out,
+    -it.aged_out,
+    -it.end,
+  ]
+  unit = 100.0 / F64(changes[..5].sum())
+  for index, change in changes {
+    bar = "#bridge li:nth-child({index + 1})"
+    base = changes[..index].sum() + min(change, 0)
+    expect percentage(tab, bar, "--size").is_near(F64(change.abs()) * unit, 0.01)
+    expect percentage(tab, bar, "--base").is_near(F64(base) * unit, 0.01)
+  }
+}
