@@ -16,7 +16,7 @@
 
 @media (prefers-reduced-motion: reduce) { :root { --glide: 0s; } }
 
-body { background: light-dark(#f6f4ef, #131211); }
+html, body { background: light-dark(#f6f4ef, #131211); }
 
 /* Totals are drawn in ink as they were, and in violet once they've been restated. */
 main {
@@ -66,4 +66,29 @@ mark { padding: 0 0.25em; border-radius: 3px; background: var(--warning-soft); c
 .panel h2 { margin: 0 auto 0 0; font: 600 1.1rem / 1.3 var(--serif); }
 .panel > header p, .note { margin: 0; color: var(--muted-foreground); font-size: 0.78rem; }
 
-.charts { display: grid; gap: 0.85rem; }
+.charts {
+  display: grid;
+  grid-template:
+    "sunburst timeline service"
+    "sunburst bridge leavers" / minmax(0, 10fr) minmax(0, 13fr) minmax(0, 10fr);
+  gap: 0.85rem;
+}
+
+#sunburst { grid-area: sunburst; }
+#timeline { grid-area: timeline; }
+#service { grid-area: service; }
+#bridge { grid-area: bridge; }
+#leavers { grid-area: leavers; }
+
+@media (width <= 76rem) {
+  .charts {
+    grid-template:
+      "sunburst timeline"
+      "sunburst bridge"
+      "service leavers" / minmax(0, 4fr) minmax(0, 5fr);
+  }
+}
+
+@media (width <= 58rem) {
+  .charts { grid-template: "sunburst" "timeline" "bridge" "service" "leavers" / minmax(0, 1fr); }
+}

@@ -2,6 +2,7 @@ import widgets/tooltips
 import ./state
 import ./views/bridge_panel { BridgePanel }
 import ./views/summary { Summary }
+import ./views/sunburst_panel { SunburstPanel }
 import ./views/toolbar { Toolbar }
 
 view Page() {
@@ -10,6 +11,7 @@ view Page() {
     <Toolbar/>
     <Summary/>
     <div class="charts">
+      <SunburstPanel/>
       <BridgePanel/>
     </div>
     <tooltips.Tooltips/>

@@ -46,18 +46,25 @@ fn members(chart: Chart, group: Str) -> List<Bool> {
   })
 }
 
-fn members_on(company: Company, question: Question, day: Int) -> List<Bool> {
-  latest = company.history.reorgs.last_where(reorg => question.is_restated or reorg.day <= day)
-  members(latest?.chart else company.history.first, question.group)
+fn members_by_day(company: Company, question: Question, eve: Int, last: Int) -> List<List<Bool>> {
+  var days = List.filled(last - eve + 1, members(company.history.first, question.group))
+  for reorg in company.history.reorgs {
+    from = if question.is_restated { 0 } else { (reorg.day - eve).clamp(0, days.size) }
+    days[from..].fill(members(reorg.chart, question.group))
+  }
+
+  days
 }
 
 pub fn tally(company: Company, question: Question) -> Tally {
   eve: Int = calendar.first_day_of(question.months.0) - 1
   last: Int = calendar.first_day_of(question.months.1 + 1) - 1
-  inside = List.filled_by(last - eve + 1, offset => members_on(company, question, eve + offset))
+  inside = members_by_day(company, question, eve, last)
+  ever_inside = Team.all.filter(team => inside.any(day => day[Int(team)]))
   (least, below) = question.days_served
   var found = Tally {}
   for person in company.people {
+    if not person.stints.any(stint => ever_inside.has(stint.team)) { continue }
     for index, stint in person.stints {
       team = Int(stint.team)
       until: Int = stint.until else last + 1

@@ -3,6 +3,7 @@ import router
 import ./invent/company { invent }
 import ./rules/bridge { Bridge }
 import ./rules/scope { Scope }
+import ./rules/units { Group }
 import ./selection { Run, Selection, period_of, service_of }
 
 live shown = Selection.from_address(name => router.query(name))
@@ -39,5 +40,7 @@ pub fn basis_label(is_today: Bool) -> Text {
 fn show(next: Selection) {
   if next != @shown { router.step(next.address()) }
 }
+
+pub fn select_group(chosen: Group) { show(Selection { ..@shown, group: chosen }) }
 
 pub fn set_restated(is_on: Bool) { show(Selection { ..@shown, is_restated: is_on }) }

@@ -1,0 +1,62 @@
+import test_tabs { css, open_tab, wait }
+import ../invent/company { invent }
+import ../roll_call { Question, tally }
+
+with test_tabs
+
+fn wedge(group: Str, is_restated: Bool = false) -> Text {
+  "{group}, {tally(invent(0), Question { group, months: (12, 12), is_restated }).start} people"
+}
+
+test "drilling in by the keys, and back out through the hub" {
+  tab = open_tab("/")
+  for group in ["Customers", "Support", "Live chat"] {
+    tab.press_in(wedge(group), "enter")
+    wait(1s)
+    expect tab.texts(css(".hub span")) == [group]
+    expect tab.texts(css(".hub b")) == tab.texts(css("#bridge li:first-child .bar"))
+  }
+
+  expect tab.count(css("g.dimmed")) == 2
+  for group in ["Support", "Customers", "Company"] { tab.click("Up to {group}") }
+  wait(1s)
+  expect tab.count(css(".depth-1")) == 5 and tab.is_disabled(css(".hub"))
+}
+
+test "pointing at a wedge names it, and a click drills in" {
+  tab = open_tab("/?company=1")
+  tab.point_at(css(".rings > svg"), 20.0, -140.0)
+  expect tab.texts(css(".hub span")) == ["Software"]
+  tab.pointer_down()
+  tab.pointer_up()
+  wait(1s)
+  expect tab.texts(css(".rings text")) == ["Web", "Mobile", "Cloud", "Analytics", "Vision"]
+  expect tab.texts(css("g:has(.hatched) text")) == ["Analytics", "Vision"]
+}
+
+test "the rings follow the day and the switch, even one that's thrown in mid-glide" {
+  tab = open_tab("/?group=Commercial")
+  departments = css("g:has(.depth-2) text")
+  expect tab.texts(departments) == ["Sales", "Marketing", "Brand"]
+  tab.click("At end")
+  wait(1s)
+  expect tab.texts(departments) == ["Sales", "Enterprise", "Marketing", "Support"]
+  expect tab.texts(css(".hub b")) == tab.texts(css("#bridge li:last-child .bar"))
+  tab.click("At start")
+  wait(100ms)
+  tab.click("Restate on today’s chart")
+  wait(1s)
+  expect tab.texts(departments) == ["Sales", "Enterprise", "Marketing", "Support"]
+  expect tab.is_visible(wedge("Marketing", is_restated: true))
+}
+
+test "the rings count only the selected length of service" {
+  newcomers = tally(invent(0), Question { group: "Support", days_served: (0, 365) })
+  expect open_tab("/?service=0-1").is_visible("Support, {newcomers.start} people")
+}
+
+test "a department that doesn't exist yet is empty" {
+  tab = open_tab("/?group=Enterprise")
+  expect tab.count(css(".rings g")) == 0
+  expect tab.is_visible("There’s nobody to count here on this day.")
+}
