@@ -10,7 +10,7 @@ pub data Wedge { key group: Group, count: Int, start: F64, end: F64, inner: F64,
 
 // The edges of the rings for the company, the divisions, the departments and the teams.
 table ring_edges(root: Group) -> [F64; 5] {
-  :company     => [54.0, 54.0, 100.0, 176.0, 199.0]
+  :company     => [54.0, 54.0, 116.0, 181.0, 199.0]
   :division(_) => [54.0, 54.0, 54.0, 120.0, 199.0]
   else         => [54.0, 54.0, 54.0, 54.0, 199.0]
 }
@@ -99,6 +99,7 @@ fn point(turn: F64, radius: F64) -> Text {
 // Returns the transform that puts a label in the wedge, or none if there's no room. The label runs
 // along the ring if it can, and otherwise outward. It's never upside down.
 pub fn Wedge.label_transform(self) -> Text? {
+  if @outer - @inner < 30.0 { return none }
   width = 5.8 * F64(@group.label().size)
   (turn, radius) = ((@start + @end) / 2.0, (@inner + @outer) / 2.0)
   arc = (360.0 * (@end - @start)).to_radians() * radius
