@@ -6,6 +6,7 @@
   --font-size: 14px;
   --serif: "Iowan Old Style", Charter, Georgia, serif;
   --glide: 0.3s ease-out;
+  --axis-width: 2.4rem;
 
   --hire: light-dark(#2f9470, #4cbb92);
   --departure: light-dark(#d4503f, #ee7767);
@@ -92,3 +93,47 @@ mark { padding: 0 0.25em; border-radius: 3px; background: var(--warning-soft); c
 @media (width <= 58rem) {
   .charts { grid-template: "sunburst" "timeline" "bridge" "service" "leavers" / minmax(0, 1fr); }
 }
+
+/* A legend also reads out the figures under the pointer. */
+.legend {
+  display: flex;
+  flex-wrap: wrap;
+  gap: 0.1rem 0.8rem;
+  margin: 0;
+  padding: 0;
+  color: var(--muted-foreground);
+  font-size: 0.75rem;
+  list-style: none;
+}
+
+.legend li { margin: 0; white-space: nowrap; }
+.legend b { color: var(--foreground); }
+.legend i { display: inline-block; width: 0.7rem; height: 0.7rem; margin-right: 0.3rem; border-radius: 2px; background: var(--fill); vertical-align: middle; }
+.legend .line { --fill: var(--basis); height: 2px; }
+.legend .line.other { --fill: linear-gradient(90deg, var(--other-basis) 40%, transparent 0 60%, var(--other-basis) 0); }
+
+.labels {
+  display: grid;
+  grid-auto-flow: column;
+  grid-auto-columns: minmax(0, 1fr);
+  margin: -0.35rem 0 0 var(--axis-width);
+  color: var(--muted-foreground);
+  font-size: 0.72rem;
+  text-align: center;
+  white-space: nowrap;
+}
+
+.reorg-number {
+  display: inline-grid;
+  flex: none;
+  place-content: center;
+  width: 1.15rem;
+  height: 1.15rem;
+  border-radius: 50%;
+  background: var(--redrawn);
+  color: #241a03;
+  font-size: 0.7rem;
+  font-weight: 700;
+}
+
+.reorg-number.elsewhere { background: var(--accent); color: var(--muted-foreground); font-weight: 400; }

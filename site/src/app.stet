@@ -3,6 +3,7 @@ import ./state
 import ./views/bridge_panel { BridgePanel }
 import ./views/summary { Summary }
 import ./views/sunburst_panel { SunburstPanel }
+import ./views/timeline_panel { TimelinePanel }
 import ./views/toolbar { Toolbar }
 
 view Page() {
@@ -12,6 +13,7 @@ view Page() {
     <Summary/>
     <div class="charts">
       <SunburstPanel/>
+      <TimelinePanel/>
       <BridgePanel/>
     </div>
     <tooltips.Tooltips/>

@@ -15,6 +15,7 @@ pub data Question {
 
 pub data Tally {
   start: Int = 0,
+  first_day: Int = 0,
   end: Int = 0,
   hires: Int = 0,
   departures: Int = 0,
@@ -80,6 +81,7 @@ pub fn tally(company: Company, question: Question) -> Tally {
         }
 
         found.person_days += Int(is_present)
+        found.first_day += Int(is_present and day == eve + 1)
         found.end += Int(is_present and day == last)
         was_in = inside[day - eve - 1][team]
         if day == until and is_final {

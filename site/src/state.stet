@@ -1,12 +1,17 @@
 // The selection lives in the address, so a link shares a view and Back undoes a step.
 import router
+import ./figures/monthly
 import ./invent/company { invent }
 import ./rules/bridge { Bridge }
 import ./rules/scope { Scope }
 import ./rules/units { Group }
 import ./selection { Run, Selection, period_of, service_of }
 
-live shown = Selection.from_address(name => router.query(name))
+live settled = Selection.from_address(name => router.query(name))
+
+// While a brush is being dragged the page follows it, but the address waits until it's let go.
+var preview: Selection? = none
+live shown = @preview else @settled
 
 live seed = @shown.seed
 pub live group = @shown.group
@@ -24,12 +29,16 @@ pub live scope_then = Scope { history: @history, group: @group, service: service
 pub live scope_today = Scope { ..@scope_then, history: @history.restated() }
 pub live bridge_then = Bridge(@scope_then, @people, @period)
 pub live bridge_today = Bridge(@scope_today, @people, @period)
+live months_then = monthly.by_month(@scope_then, @people)
+live months_today = monthly.by_month(@scope_today, @people)
 
 // The charts are drawn under the chart that the switch has chosen, and compared with the other.
 pub live shown_scope = if @is_restated { @scope_today } else { @scope_then }
 pub live other_scope = if @is_restated { @scope_then } else { @scope_today }
 pub live shown_bridge = if @is_restated { @bridge_today } else { @bridge_then }
 pub live other_bridge = if @is_restated { @bridge_then } else { @bridge_today }
+pub live shown_months = if @is_restated { @months_today } else { @months_then }
+pub live other_months = if @is_restated { @months_then } else { @months_today }
 pub live shown_basis = basis_label(@is_restated)
 pub live other_basis = basis_label(not @is_restated)
 
@@ -38,9 +47,18 @@ pub fn basis_label(is_today: Bool) -> Text {
 }
 
 fn show(next: Selection) {
-  if next != @shown { router.step(next.address()) }
+  if next != @settled { router.step(next.address()) }
+  @preview = none
 }
+
+pub fn preview_months(run: Run) { @preview = Selection { ..@settled, months: run } }
+
+pub fn keep_preview() { show(copy @shown) }
+
+pub fn drop_preview() { @preview = none }
 
 pub fn select_group(chosen: Group) { show(Selection { ..@shown, group: chosen }) }
 
 pub fn set_restated(is_on: Bool) { show(Selection { ..@shown, is_restated: is_on }) }
+
+pub fn select_months(run: Run) { show(Selection { ..@shown, months: run }) }

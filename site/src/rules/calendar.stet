@@ -36,6 +36,11 @@ pub fn month_label(month: Int) -> Text { "{month_name(month)} {year_of(month)}" 
 
 pub fn date_of(day: Day) -> time.Date { time.Date.from_day_number(day) }
 
+pub fn month_of(day: Day) -> Int {
+  date = date_of(day)
+  (date.year - first_year) * 12 + date.month - 1
+}
+
 pub fn day_label(day: Day) -> Text {
   date = date_of(day)
   "{date.day} {month_names[date.month - 1]} {date.year}"

@@ -2,6 +2,7 @@
 // History for another, since no person's record mentions a department.
 import ./calendar { Day }
 import ./chart { Change, Chart }
+import ./units { Group }
 
 // `chart` is the one in force from `day` on.
 pub data Reorg { day: Day, change: Change, chart: Chart }
@@ -31,6 +32,11 @@ pub fn History.made_by(self, day: Day) -> Int { @reorgs.count(reorg => reorg.day
 pub fn History.chart_on(self, day: Day) -> read Chart { @chart_after(@made_by(day)) }
 
 pub fn History.today(self) -> read Chart { @chart_after(@reorgs.size) }
+
+// Whether the reorganization at this position took a team into the group, or out of it.
+pub fn History.redraws(self, index: Int, group: Group) -> Bool {
+  @chart_after(index).teams_in(group) != @chart_after(index + 1).teams_in(group)
+}
 
 // Returns the history as if the first `count` reorganizations had always been in force.
 pub fn History.backdated(self, count: Size) -> History {
