@@ -5,6 +5,7 @@ import ./views/summary { Summary }
 import ./views/sunburst_panel { SunburstPanel }
 import ./views/timeline_panel { TimelinePanel }
 import ./views/toolbar { Toolbar }
+import ./views/turnover_panels { LeaversPanel, ServicePanel }
 
 view Page() {
   <main class.restated={state.is_restated}>
@@ -14,7 +15,9 @@ view Page() {
     <div class="charts">
       <SunburstPanel/>
       <TimelinePanel/>
+      <ServicePanel/>
       <BridgePanel/>
+      <LeaversPanel/>
     </div>
     <tooltips.Tooltips/>
   </main>

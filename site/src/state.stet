@@ -53,6 +53,8 @@ fn show(next: Selection) {
 
 pub fn preview_months(run: Run) { @preview = Selection { ..@settled, months: run } }
 
+pub fn preview_bands(run: Run) { @preview = Selection { ..@settled, bands: run } }
+
 pub fn keep_preview() { show(copy @shown) }
 
 pub fn drop_preview() { @preview = none }

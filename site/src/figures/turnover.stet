@@ -1,0 +1,92 @@
+// The bars of the two turnover charts.
+import ../rules/bridge { Bridge, yearly_rate }
+import ../rules/calendar { Period }
+import ../rules/person { Person }
+import ../rules/scope { Scope }
+import ../rules/service { Band }
+import ../selection { Run, months_label }
+import ./axis { Axis }
+import ./monthly { Month }
+
+pub data Leavers {
+  key title: Text,
+  departures: Int,
+  transfers: Int,
+  redrawn: Int = 0,
+  person_days: Int,
+}
+
+pub fn Leavers.turnover(self) -> F64? { yearly_rate(@departures, @person_days) }
+
+pub fn Leavers.transfer_rate(self) -> F64? { yearly_rate(@transfers, @person_days) }
+
+pub fn total(title: Str, parts: [Leavers]) -> Leavers {
+  Leavers {
+    title,
+    departures: parts.sum(part => part.departures),
+    transfers: parts.sum(part => part.transfers),
+    redrawn: parts.sum(part => part.redrawn),
+    person_days: parts.sum(part => part.person_days),
+  }
+}
+
+// This covers every band, whichever of them the scope has, so that the others can still be chosen.
+pub fn by_service(scope: Scope, people: [Person], period: Period) -> List<Leavers> {
+  List.filled_by(Band.all.size, at => {
+    counted = Bridge(Scope { ..scope, service: service.bands(at, at) }, people, period)
+    Leavers {
+      title: service.bands_label(at, at),
+      departures: counted.count(:departure),
+      transfers: counted.count(:transfer_out),
+      person_days: counted.person_days,
+    }
+  })
+}
+
+// One month's rate jumps about, so anything longer than a year is shown in calendar quarters.
+pub fn is_quarterly(selected: Run) -> Bool { selected.size() > 12 }
+
+pub fn steps(selected: Run) -> List<Run> {
+  length = if is_quarterly(selected) { 3 } else { 1 }
+  var runs = List<Run>()
+  for step in selected.first / length..=selected.last / length {
+    first = step * length
+    runs.push(Run {
+      first: max(first, selected.first),
+      last: min(first + length - 1, selected.last),
+    })
+  }
+
+  runs
+}
+
+pub fn during(months: [Month], run: Run) -> Leavers {
+  within = months[run.first..=run.last]
+  Leavers {
+    title: months_label(run),
+    departures: within.sum(month => month.count(:departure)),
+    transfers: within.sum(month => month.count(:transfer_out)),
+    redrawn: within.sum(month => month.count(:redrawn_out)),
+    person_days: within.sum(month => month.person_days),
+  }
+}
+
+// A few quarters are each named, and many only by the years that they begin.
+pub fn step_label(step: Run, selected: Run) -> Text {
+  if not is_quarterly(selected) { return calendar.month_name(step.first) }
+  quarter = step.first % 12 / 3 + 1
+  if quarter == 1 {
+    "{calendar.year_of(step.first)}"
+  } else if selected.size() <= 24 {
+    "Q{quarter}"
+  } else {
+    ""
+  }
+}
+
+pub fn axis_for(bars: [Leavers]) -> Axis {
+  Axis.fitting(bars.filter_map(bar => yearly_rate(bar.departures + bar.transfers, bar.person_days)))
+}
+
+expect steps(Run.between(4, 6)) == [Run.between(4, 4), Run.between(5, 5), Run.between(6, 6)]
+expect steps(Run.between(2, 16)).map(run => run.size()) == [1, 3, 3, 3, 3, 2]

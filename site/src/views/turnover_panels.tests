@@ -1,0 +1,79 @@
+import test_tabs { BrowserTab, css, open_tab }
+import ../invent/company { invent }
+import ../roll_call { Question, tally }
+import ./drawn { percentage, point_at_cell }
+
+with test_tabs
+
+fn expect_bar(tab: BrowserTab, panel: Str, position: Int, question: Question) {
+  company = invent(0)
+  then = tally(company, question)
+  today = tally(company, Question { ..question, is_restated: true })
+  top = tab.texts(css("{panel} .tick")).last()?.cut('%').0.to_float() else panic("there's no axis")
+  column = "{panel} .column:nth-child({position + 1})"
+  for (part, property, rate) in [
+    (".flow-departure", "height", then.rate(then.departures)),
+    (".flow-transfer_out", "height", then.rate(then.transfers_out)),
+    (".other", "bottom", today.rate(today.departures)),
+  ] {
+    expect percentage(tab, "{column} {part}", property).is_near(100.0 * rate / top, 0.01)
+  }
+}
+
+fn legend(question: Question) -> List<Text> {
+  company = invent(0)
+  then = tally(company, question)
+  today = tally(company, Question { ..question, is_restated: true })
+  [then.turnover(), "{then.rate(then.transfers_out).to_fixed(1)}%", today.turnover()]
+}
+
+test "each band of service has its own rates, whichever are selected" {
+  edges = [0, 183, 365, 730, 1096, 1826, 3652, 99_999]
+  band = each(0..7)
+  tab = open_tab("/?group=Customers&months=12-23&service=2-3")
+  question = Question {
+    group: "Customers",
+    months: (12, 23),
+    days_served: (edges[band], edges[band + 1]),
+  }
+
+  expect_bar(tab, "#service", band, question)
+}
+
+test "brushing a length of service changes the bridge and the other turnover chart" {
+  tab = open_tab("/?group=Customers")
+  question = Question { group: "Customers", days_served: (0, 365) }
+  point_at_cell(tab, "#service", 0, 7)
+  expect tab.texts(css("#service .title")) == ["Service of under 6 months"]
+  tab.pointer_down()
+  point_at_cell(tab, "#service", 1, 7)
+  tab.pointer_up()
+  tab.hover(css("h1"))
+  expected = legend(question)
+  expect tab.texts(css("#service .legend b")) == expected
+  expect tab.texts(css("#leavers .legend b")) == expected
+  expect tab.texts(css("#bridge .flow-aged_out b")) == ["−{tally(invent(0), question).aged_out}"]
+}
+
+test "a quarter is cut to the selected months, and redrawing is tagged and not counted" {
+  tab = open_tab("/?group=Customers&months=13-30")
+  expect tab.texts(css("#leavers .labels span")) == ["2023", "Q2", "Q3", "Q4", "2024", "Q2", "Q3"]
+  expect_bar(tab, "#leavers", 0, Question { group: "Customers", months: (13, 14) })
+  reorganized = Question { group: "Customers", months: (21, 23) }
+  expect_bar(tab, "#leavers", 3, reorganized)
+  expect tab.texts(css(".column:nth-child(4) .tag"))
+    == ["−{tally(invent(0), reorganized).redrawn_out}"]
+}
+
+test "a year is shown by month, and pointing at one reads it out" {
+  tab = open_tab("/?group=Customers&months=12-23")
+  expect tab.is_visible("Turnover by month") and tab.count(css("#leavers .column")) == 12
+  tab.hover(css("#leavers .column:nth-child(3)"))
+  expect tab.texts(css("#leavers .title")) == ["Mar 2023"]
+  expect tab.texts(css("#leavers .legend b"))
+    == legend(Question { group: "Customers", months: (14, 14) })
+}
+
+test "a group with nobody in it has no rates" {
+  expect open_tab("/?group=Data").texts(css("#leavers .legend b")) == ["–", "–", "–"]
+}
