@@ -1,3 +1,4 @@
+import icons { Icon }
 import widgets/tooltips
 import ./state
 import ./views/bridge_panel { BridgePanel }
@@ -31,5 +32,8 @@ view Masthead() {
         "{state.company_name}, an invented company: five years, {state.people.size.with_commas()} careers and {state.history.reorgs.size} reorganizations."
       </p>
     </hgroup>
+    <button on.click={state.invent_another()}>
+      <Icon name={icons.dices}/>"Invent another company"
+    </button>
   </header>
 }

@@ -42,6 +42,11 @@ pub live other_months = if @is_restated { @months_then } else { @months_today }
 pub live shown_basis = basis_label(@is_restated)
 pub live other_basis = basis_label(not @is_restated)
 
+// The sunburst and the trail picture one day, at one end of the selected months.
+pub var is_picturing_end = false
+pub live pictured_day = if @is_picturing_end { @period.last } else { @period.eve }
+pub live pictured_chart = @shown_scope.history.chart_on(@pictured_day)
+
 pub fn basis_label(is_today: Bool) -> Text {
   if is_today { "Today’s chart" } else { "As it was" }
 }
@@ -64,3 +69,12 @@ pub fn select_group(chosen: Group) { show(Selection { ..@shown, group: chosen })
 pub fn set_restated(is_on: Bool) { show(Selection { ..@shown, is_restated: is_on }) }
 
 pub fn select_months(run: Run) { show(Selection { ..@shown, months: run }) }
+
+pub fn select_bands(run: Run) { show(Selection { ..@shown, bands: run }) }
+
+pub fn picture_end(is_end: Bool) { @is_picturing_end = is_end }
+
+// The next company may never have had the selected department, so it opens at the top.
+pub fn invent_another() {
+  show(Selection { ..@shown, seed: @seed +% 1, group: :company })
+}

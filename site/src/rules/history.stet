@@ -33,6 +33,10 @@ pub fn History.chart_on(self, day: Day) -> read Chart { @chart_after(@made_by(da
 
 pub fn History.today(self) -> read Chart { @chart_after(@reorgs.size) }
 
+pub fn History.ever_has(self, group: Group) -> Bool {
+  @first.has(group) or @reorgs.any(reorg => reorg.chart.has(group))
+}
+
 // Whether the reorganization at this position took a team into the group, or out of it.
 pub fn History.redraws(self, index: Int, group: Group) -> Bool {
   @chart_after(index).teams_in(group) != @chart_after(index + 1).teams_in(group)

@@ -99,5 +99,14 @@ pub fn Group.label(self) -> Text {
   }
 }
 
+pub fn Group.kind(self) -> Text {
+  match self {
+    :company => "everyone"
+    :division(_) => "division"
+    :department(_) => "department"
+    :team(_) => "team"
+  }
+}
+
 // A group is known by its label in lists and in the address.
 expect Set.of(all_groups.map(group => group.label())).size == all_groups.size

@@ -10,9 +10,8 @@ import ../state
 const glide_ms = 450.0
 
 pub view SunburstPanel() {
-  var is_at_end = false
-  live day = if @is_at_end { state.period.last } else { state.period.eve }
-  live chart = state.shown_scope.history.chart_on(@day)
+  live day = state.pictured_day
+  live chart = state.pictured_chart
 
   // A team has nothing inside it, so it's shown among its neighbors.
   live root = if state.group is :team(team) {
@@ -27,10 +26,18 @@ pub view SunburstPanel() {
     <header>
       <h2>"Who sat where"</h2>
       <div class="segmented" role="group" aria-label="Day to show">
-        <button class="small" aria-pressed={not @is_at_end} on.click={@is_at_end = false}>
+        <button
+          class="small"
+          aria-pressed={not state.is_picturing_end}
+          on.click={state.picture_end(false)}
+        >
           "At start"
         </button>
-        <button class="small" aria-pressed={@is_at_end} on.click={@is_at_end = true}>
+        <button
+          class="small"
+          aria-pressed={state.is_picturing_end}
+          on.click={state.picture_end(true)}
+        >
           "At end"
         </button>
       </div>

@@ -1,0 +1,42 @@
+import test_tabs { css, open_tab }
+
+with test_tabs
+
+test "a closed department can be found by name, but not one that never opened" {
+  tab = open_tab("/?months=50-59")
+  tab.type("Find a group", "data")
+  expect tab.is_visible("No group has that name.")
+  tab.type("Find a group", "bran ")
+  tab.press("enter")
+  expect tab.texts(css(".toolbar nav button")) == ["Company", "Commercial", "Brand"]
+  expect tab.value("Find a group") == ""
+}
+
+test "the trail follows the chart that's shown, and survives a reload" {
+  tab = open_tab("/?group=Live%20chat")
+  expect tab.texts(css(".toolbar nav button")) == ["Company", "Customers", "Support", "Live chat"]
+  tab.click("Restate on today’s chart")
+  tab.reload()
+  expect tab.texts(css(".toolbar nav button")) == ["Company", "Commercial", "Support", "Live chat"]
+  tab.click(css(".toolbar nav button", text: "Commercial"))
+  expect tab.texts(css(".hub span")) == ["Commercial"]
+}
+
+test "each filter is cleared by itself" {
+  tab = open_tab("/?months=3-4&service=2-3")
+  expect tab.texts(css(".toolbar .filter")) == ["Apr 2022 – May 2022", "Service: 1 year to 3 years"]
+  tab.click("Show all months")
+  expect tab.texts(css(".toolbar .filter")) == ["Jan 2022 – Dec 2026", "Service: 1 year to 3 years"]
+  tab.click("Show every length of service")
+  expect tab.texts(css(".toolbar .filter")) == ["Jan 2022 – Dec 2026", "Service: any length"]
+}
+
+test "another company starts from the top, and Back returns to the first" {
+  tab = open_tab("/?group=Enterprise")
+  before = tab.texts(css("#summary .figure"))
+  tab.click("Invent another company")
+  expect tab.has_text(css(".masthead"), "Larkspur Robotics")
+  expect tab.texts(css(".toolbar nav button")) == ["Company"]
+  tab.back()
+  expect tab.texts(css("#summary .figure")) == before
+}
