@@ -137,3 +137,5 @@ mark { padding: 0 0.25em; border-radius: 3px; background: var(--warning-soft); c
 }
 
 .reorg-number.elsewhere { background: var(--accent); color: var(--muted-foreground); font-weight: 400; }
+
+.zero { color: var(--muted-foreground); font-weight: 400; }

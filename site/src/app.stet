@@ -2,6 +2,7 @@ import icons { Icon }
 import widgets/tooltips
 import ./state
 import ./views/bridge_panel { BridgePanel }
+import ./views/restatement_panel { RestatementPanel }
 import ./views/summary { Summary }
 import ./views/sunburst_panel { SunburstPanel }
 import ./views/timeline_panel { TimelinePanel }
@@ -20,6 +21,7 @@ view Page() {
       <BridgePanel/>
       <LeaversPanel/>
     </div>
+    <RestatementPanel/>
     <tooltips.Tooltips/>
   </main>
 }

@@ -113,3 +113,21 @@ pub fn plus(count: Int) -> Text {
 pub fn minus(count: Int) -> Text {
   if count == 0 { "0" } else { "−{count.with_commas()}" }
 }
+
+// A bridge as it's written from left to right, when every length of service is selected.
+pub fn Tally.written(self) -> List<Text> {
+  [
+    @start.with_commas(),
+    plus(@hires),
+    plus(@transfers_in),
+    plus(@redrawn_in),
+    minus(@departures),
+    minus(@transfers_out),
+    minus(@redrawn_out),
+    @end.with_commas(),
+  ]
+}
+
+pub fn Tally.table_row(self, label: Str) -> Text {
+  "{label} {@written().join(" ")} {@turnover()} {@apparent()}"
+}

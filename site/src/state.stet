@@ -3,9 +3,10 @@ import router
 import ./figures/monthly
 import ./invent/company { invent }
 import ./rules/bridge { Bridge }
+import ./rules/crossing { Flow }
 import ./rules/scope { Scope }
 import ./rules/units { Group }
-import ./selection { Run, Selection, period_of, service_of }
+import ./selection { Run, Selection, all_bands, period_of, service_of }
 
 live settled = Selection.from_address(name => router.query(name))
 
@@ -24,6 +25,9 @@ pub live company_name = @invented.name
 pub live people = @invented.people
 pub live history = @invented.history
 pub live period = period_of(@months)
+
+// Nobody ages in or out unless a length of service is selected.
+pub live flows = Flow.all.filter(flow => @bands != all_bands or flow is not :aged_in | :aged_out)
 
 pub live scope_then = Scope { history: @history, group: @group, service: service_of(@bands) }
 pub live scope_today = Scope { ..@scope_then, history: @history.restated() }

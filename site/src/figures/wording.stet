@@ -10,6 +10,12 @@ pub fn percent(rate: F64?) -> Text {
   "{known.to_fixed(1)}%"
 }
 
+// A difference between two percentages.
+pub fn points(difference: F64) -> Text {
+  if difference == 0.0 { return "0" }
+  "{if difference > 0.0 { "+" } else { "−" }}{difference.abs().to_fixed(1)} pts"
+}
+
 pub fn people(count: Int) -> Text { count.with_noun("person", "people") }
 
 expect [1200, 0, -3].map(signed) == ["+1,200", "0", "−3"]

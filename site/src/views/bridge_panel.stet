@@ -8,7 +8,7 @@ import ../state
 
 pub view BridgePanel() {
   live has_aging = state.bands != all_bands
-  live steps = waterfall.steps(state.shown_bridge, @has_aging)
+  live steps = waterfall.steps(state.shown_bridge, state.flows)
   live peak = max(@steps.map(step => step.after).max() else 0, 1)
   live scale = Axis { step: @peak, top: @peak }
   live moves = ledger.moves_inside(state.shown_scope, state.people, state.period)

@@ -1,29 +1,16 @@
 import test_tabs { css, open_tab }
 import ../invent/company { invent }
-import ../roll_call { Question, Tally, minus, plus, tally }
+import ../roll_call { Question, tally }
 import ./drawn { percentage }
 
 with test_tabs
-
-fn bars(it: Tally) -> List<Text> {
-  [
-    it.start.with_commas(),
-    plus(it.hires),
-    plus(it.transfers_in),
-    plus(it.redrawn_in),
-    minus(it.departures),
-    minus(it.transfers_out),
-    minus(it.redrawn_out),
-    it.end.with_commas(),
-  ]
-}
 
 test "the bridge agrees with a daily roll call, on both charts" {
   group = each("Company", "Customers", "Sales", "Marketing", "Brand", "Enterprise", "Retail")
   tab = open_tab("/?group={group}")
   for is_restated in [false, true] {
     expected = tally(invent(0), Question { group, is_restated })
-    expect tab.texts(css("#bridge .bar")) == bars(expected)
+    expect tab.texts(css("#bridge .bar")) == expected.written()
     expect tab.has_text(css("#bridge .note"), "transfers: {expected.moves_inside} move")
     tab.click("Restate on today’s chart")
   }

@@ -1,0 +1,31 @@
+import extra/data_table { Column }
+import ../figures/bridge_rows { Row }
+import ../rules/crossing { Flow }
+import ../state
+
+fn columns_for(heading: Str, flows: [Flow], sortable: Bool) -> List<Column> {
+  var figures: List<(Text, Text)> = [("start", "Start")]
+  for flow in flows { figures.push((flow.name, flow.label)) }
+  figures.append([("end", "End"), ("turnover", "Turnover"), ("apparent", "Apparent")])
+  [data_table.column("label", heading, sortable: sortable, cell_class: "wrap")].list()
+    + figures.map(
+      ((field, label)) => data_table.column(field, label, sortable: sortable, numeric: true)
+    )
+}
+
+// `name` draws a row's first cell.
+pub view BridgeTable(rows: List<Row>, label: Str, heading: Str, sortable: Bool, name: view(Row)) {
+  live columns = columns_for(heading, state.flows, sortable)
+  live table = data_table.table(rows, row => row.label, @columns)
+
+  <data_table.Table table={@table} label={label} cards={false} class="pin-first">
+    view cell(row, field) {
+      if field == "label" {
+        name(row)
+      } else {
+        text = row.cell(field)
+        <span class.zero={text == "0"}>{text}</span>
+      }
+    }
+  </data_table.Table>
+}
