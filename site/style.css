@@ -52,7 +52,11 @@ mark { padding: 0 0.25em; border-radius: 3px; background: var(--warning-soft); c
 .masthead h1 { font: 600 1.7rem / 1.15 var(--serif); letter-spacing: -0.01em; }
 .masthead p { margin: 0; color: var(--muted-foreground); }
 
+#headline { margin: 0; outline: none; font: 1.3rem / 1.35 var(--serif); }
+#headline button { font: 600 0.95rem var(--font-sans); }
+
 .panel {
+  scroll-margin-block: 9rem 1rem;
   display: flex;
   flex-direction: column;
   gap: 0.5rem;

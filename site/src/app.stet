@@ -2,6 +2,8 @@ import icons { Icon }
 import widgets/tooltips
 import ./state
 import ./views/bridge_panel { BridgePanel }
+import ./views/headline { Headline }
+import ./views/parts_table { PartsTable }
 import ./views/restatement_panel { RestatementPanel }
 import ./views/summary { Summary }
 import ./views/sunburst_panel { SunburstPanel }
@@ -13,6 +15,7 @@ view Page() {
   <main class.restated={state.is_restated}>
     <Masthead/>
     <Toolbar/>
+    <Headline/>
     <Summary/>
     <div class="charts">
       <SunburstPanel/>
@@ -22,6 +25,7 @@ view Page() {
       <LeaversPanel/>
     </div>
     <RestatementPanel/>
+    <section class="panel" id="details"><PartsTable/></section>
     <tooltips.Tooltips/>
   </main>
 }

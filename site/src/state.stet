@@ -1,5 +1,6 @@
 // The selection lives in the address, so a link shares a view and Back undoes a step.
 import router
+import ./figures/finding
 import ./figures/monthly
 import ./invent/company { invent }
 import ./rules/bridge { Bridge }
@@ -45,6 +46,7 @@ pub live shown_months = if @is_restated { @months_today } else { @months_then }
 pub live other_months = if @is_restated { @months_then } else { @months_today }
 pub live shown_basis = basis_label(@is_restated)
 pub live other_basis = basis_label(not @is_restated)
+pub live parts = finding.parts(@shown_scope, @people, @period)
 
 // The sunburst and the trail picture one day, at one end of the selected months.
 pub var is_picturing_end = false

@@ -1,8 +1,8 @@
 // Which chart was in force on each day. Restating the past is only a matter of swapping one
 // History for another, since no person's record mentions a department.
-import ./calendar { Day }
+import ./calendar { Day, Period }
 import ./chart { Change, Chart }
-import ./units { Group }
+import ./units { Group, all_groups }
 
 // `chart` is the one in force from `day` on.
 pub data Reorg { day: Day, change: Change, chart: Chart }
@@ -35,6 +35,16 @@ pub fn History.today(self) -> read Chart { @chart_after(@reorgs.size) }
 
 pub fn History.ever_has(self, group: Group) -> Bool {
   @first.has(group) or @reorgs.any(reorg => reorg.chart.has(group))
+}
+
+// Returns the groups that were directly under this one on the period's eve, or on any day of it.
+pub fn History.children_during(self, group: Group, period: Period) -> List<Group> {
+  var found = List<Group>()
+  for count in @made_by(period.eve)..=@made_by(period.last) {
+    found.append(@chart_after(count).children(group))
+  }
+
+  all_groups.filter(child => found.has(child))
 }
 
 // Whether the reorganization at this position took a team into the group, or out of it.

@@ -1,0 +1,65 @@
+// The one thing that's most worth saying about a selection.
+import ../rules/bridge { Bridge }
+import ../rules/calendar { Period }
+import ../rules/history { History }
+import ../rules/person { Person }
+import ../rules/scope { Scope }
+import ../rules/units { Group }
+import ./wording { percent }
+
+pub data Part { group: Group, bridge: Bridge }
+
+// Returns a bridge for each group that was directly inside this one at some time in the period.
+pub fn parts(scope: Scope, people: [Person], period: Period) -> List<Part> {
+  scope.history.children_during(scope.group, period).map(group => {
+    Part { group, bridge: Bridge(Scope { ..scope, group }, people, period) }
+  })
+}
+
+// Where the reader might look next.
+pub type Lead = group(Group) | restatement
+
+pub data Finding { words: Text, lead: Lead? = none }
+
+pub fn about_company(divisions: [Part]) -> Finding {
+  worst = divisions.max_by(part => overstatement(part.bridge))
+  if worst is some(part) and overstatement(part.bridge) > 0 {
+    seems = "{part.group.label()} seems to lose {percent(part.bridge.apparent_turnover())} of its people a year"
+    words =
+      "{seems}, but {percent(part.bridge.turnover())} leave the company. The rest are still here."
+    return Finding { words, lead: Lead.group(part.group) }
+  }
+
+  Finding { words: "No division’s turnover is inflated by transfers or redrawing here." }
+}
+
+// In tenths of a point.
+fn overstatement(bridge: Bridge) -> Int {
+  (some(apparent), some(real)) = (bridge.apparent_turnover(), bridge.turnover()) else return 0
+  (10.0 * (apparent - real)).to_int_clamped()
+}
+
+pub fn about_group(group: Group, history: History, then: Bridge, today: Bridge) -> Finding {
+  name = group.label()
+  for reorg in history.reorgs {
+    if reorg.change is :merge(closed, into) and group == :department(closed) {
+      words = "{name} closed on {calendar.day_label(reorg.day)}. Today’s chart gives all of its past to {into.label}."
+      return Finding { words, lead: Lead.group(:department(into)) }
+    }
+  }
+
+  if then == today {
+    return Finding { words: "{name} reads the same on both charts for this selection." }
+  }
+
+  (was, now) = (percent(then.turnover()), percent(today.turnover()))
+  contrast = match (then.turnover(), today.turnover()) {
+    (none, some(_)) =>
+      "{name} had nobody to count then, but has turnover of {now} on today’s chart."
+    (some(_), none) => "{name} had turnover of {was}, but has nobody to count on today’s chart."
+    _ if was == now => "{name} has the same turnover on both charts, but other figures differ."
+    else => "Turnover in {name} is {was} as it was, and {now} on today’s chart."
+  }
+
+  Finding { words: "{contrast} The difference comes only from redrawing.", lead: Lead.restatement }
+}

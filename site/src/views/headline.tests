@@ -1,0 +1,34 @@
+import test_tabs { css, open_tab }
+import ../invent/company { invent }
+import ../roll_call { Question, tally }
+
+with test_tabs
+
+test "the first screen leads to the most distorted division, and on to the causes" {
+  then = tally(invent(0), Question { group: "Customers" })
+  today = tally(invent(0), Question { group: "Customers", is_restated: true })
+  tab = open_tab("/")
+  expect tab.has_text(
+    css("#headline"),
+    "lose {then.apparent()} of its people a year, but {then.turnover()} leave",
+  )
+  tab.click("Look at Customers")
+  expect tab.has_text(
+    css("#headline"),
+    "is {then.turnover()} as it was, and {today.turnover()} on today’s chart",
+  )
+  tab.click("See the causes")
+  expect test_tabs.becomes_true(2s, () => tab.bounding_box(css("#restatement")).y < 700.0)
+}
+
+test "a closed department leads to the one that took it over" {
+  tab = open_tab("/?group=Brand&chart=today")
+  expect tab.has_text(css("#headline"), "Brand closed on 1 Mar 2023.")
+  expect tab.is_visible("Look at Marketing")
+}
+
+test "a department that's new, or was never touched, says so" {
+  expect open_tab("/?group=Enterprise&months=0-11")
+    .has_text(css("#headline"), "had nobody to count then")
+  expect open_tab("/?group=Factory").has_text(css("#headline"), "reads the same on both charts")
+}
