@@ -56,6 +56,7 @@ mark { padding: 0 0.25em; border-radius: 3px; background: var(--warning-soft); c
 #headline button { font: 600 0.95rem var(--font-sans); }
 
 .panel {
+  outline: none;
   scroll-margin-block: 9rem 1rem;
   display: flex;
   flex-direction: column;
@@ -112,7 +113,7 @@ mark { padding: 0 0.25em; border-radius: 3px; background: var(--warning-soft); c
 
 .legend li { margin: 0; white-space: nowrap; }
 .legend b { color: var(--foreground); }
-.legend i { display: inline-block; width: 0.7rem; height: 0.7rem; margin-right: 0.3rem; border-radius: 2px; background: var(--fill); vertical-align: middle; }
+.legend i, .swatch { display: inline-block; width: 0.7rem; height: 0.7rem; margin-right: 0.3rem; border-radius: 2px; background: var(--fill); vertical-align: middle; }
 .legend .line { --fill: var(--basis); height: 2px; }
 .legend .line.other { --fill: linear-gradient(90deg, var(--other-basis) 40%, transparent 0 60%, var(--other-basis) 0); }
 

@@ -2,8 +2,8 @@ import icons { Icon }
 import widgets/tooltips
 import ./state
 import ./views/bridge_panel { BridgePanel }
+import ./views/details_panel { DetailsPanel }
 import ./views/headline { Headline }
-import ./views/parts_table { PartsTable }
 import ./views/restatement_panel { RestatementPanel }
 import ./views/summary { Summary }
 import ./views/sunburst_panel { SunburstPanel }
@@ -25,7 +25,7 @@ view Page() {
       <LeaversPanel/>
     </div>
     <RestatementPanel/>
-    <section class="panel" id="details"><PartsTable/></section>
+    <DetailsPanel/>
     <tooltips.Tooltips/>
   </main>
 }

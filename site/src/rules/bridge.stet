@@ -6,8 +6,6 @@ import ./ledger { times }
 import ./person { Person }
 import ./scope { Scope }
 
-const days_in_year = 365.25
-
 // `person_days` is the sum of every day's headcount.
 pub type Bridge {
   pub readonly start: Int,
@@ -74,7 +72,7 @@ pub fn person_days(start: Int, crossings: [Crossing], period: Period) -> Int {
 // Returns a count as a yearly percentage of the average headcount, or none if there was nobody.
 pub fn yearly_rate(count: Int, person_days: Int) -> F64? {
   if person_days == 0 { return none }
-  100.0 * F64(count) * days_in_year / F64(person_days)
+  100.0 * F64(count) * calendar.days_in_year / F64(person_days)
 }
 
 proof fn net_by_flow(crossings: [Crossing]) {

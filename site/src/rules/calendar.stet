@@ -4,6 +4,7 @@ import time
 // Days are counted from 1 January 1970.
 pub type Day = time.DayNumber
 
+pub const days_in_year = 365.25
 const first_year = 2022
 pub const month_count = 60
 

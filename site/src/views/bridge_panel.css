@@ -13,6 +13,8 @@
 li { position: relative; display: grid; grid-template-rows: minmax(9rem, 1fr) 2.2rem; margin: 0; }
 .total { --fill: var(--basis); }
 .track { position: relative; grid-row: 1; }
+button.track { width: 100%; height: 100%; min-height: 0; border-radius: 2px; }
+button.track:hover { background: color-mix(in srgb, var(--basis) 7%, transparent); }
 .name { padding-top: 0.35rem; font-size: 0.72rem; line-height: 1.2; text-align: center; }
 
 .bar {

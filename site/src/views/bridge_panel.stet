@@ -5,6 +5,7 @@ import ../rules/calendar { Day }
 import ../rules/ledger
 import ../selection { all_bands }
 import ../state
+import ./details_panel
 
 pub view BridgePanel() {
   live has_aging = state.bands != all_bands
@@ -16,7 +17,7 @@ pub view BridgePanel() {
   <section class="panel" id="bridge">
     <header>
       <h2>"Headcount bridge"</h2>
-      <p>"Start + joiners − leavers = end"</p>
+      <p>"Start + joiners − leavers = end. Choose a bar for names."</p>
     </header>
     <ol class="waterfall">
       <Total label="Start" day={state.period.eve} count={state.shown_bridge.start} scale={@scale}/>
@@ -28,7 +29,13 @@ pub view BridgePanel() {
           style.--size="{@scale.height(F64((step.after - step.before).abs()))}%"
         >
           <span class="name">{step.flow.label}</span>
-          <div class="track"><div class="bar"><b>{signed(step.after - step.before)}</b></div></div>
+          <button
+            class="track plain"
+            aria-label="{step.flow.label}: {wording.people((step.after - step.before).abs())}"
+            on.click={details_panel.list_people(step.flow)}
+          >
+            <span class="bar"><b>{signed(step.after - step.before)}</b></span>
+          </button>
         </li>
       }
       <Total label="End" day={state.period.last} count={state.shown_bridge.end} scale={@scale}/>

@@ -1,4 +1,3 @@
-section { outline: none; }
 .rings { position: relative; width: 100%; max-width: 30rem; margin: auto; }
 .rings > svg { display: block; width: 100%; }
 

@@ -1,0 +1,70 @@
+// The people behind a bridge, with a row for each time that one of them joined or left.
+import csv
+import fields
+import time
+import ../rules/calendar { Day, Period }
+import ../rules/crossing { Crossing, Flow }
+import ../rules/history { History }
+import ../rules/ledger
+import ../rules/person { Person }
+import ../rules/scope { Scope }
+import ../rules/units { Team }
+
+pub data Row {
+  person_id: Int,
+  name: Text,
+  date: time.Date,
+  flow: Flow,
+  from: Text,
+  to: Text,
+  years: F64,
+}
+
+pub Row is fields.Fields
+
+pub fn Row.id(self) -> Text { "{@person_id} {@date} {@flow.name}" }
+
+pub fn rows(scope: Scope, people: [Person], period: Period) -> List<Row> {
+  ledger.crossings(scope, people, period).map(it => row(it, people[it.person_id], scope.history))
+}
+
+fn row(crossing: Crossing, person: Person, history: History) -> Row {
+  // These follow the order of a day's events, in case a reorganization falls on this one.
+  (eve, day) = (crossing.day - 1, crossing.day)
+  from_day = if crossing.flow is :transfer_in | :transfer_out { day } else { eve }
+  to_day = if crossing.flow is :aged_in | :aged_out { eve } else { day }
+  Row {
+    person_id: person.id,
+    name: person.name,
+    date: calendar.date_of(day),
+    flow: crossing.flow,
+    from: crossing.from.map(team => place(history, team, from_day)) else "New hire",
+    to: crossing.to.map(team => place(history, team, to_day)) else exit_label(person),
+    years: (F64(day - person.hired()) / calendar.days_in_year).round_to(1),
+  }
+}
+
+pub fn exit_label(person: Person) -> Text { person.reason_for_leaving?.label else "Left" }
+
+pub fn place(history: History, team: Team, day: Day) -> Text {
+  history.chart_on(day).path_to(:team(team))[1..].map(group => group.label()).join(" › ")
+}
+
+pub fn as_csv(listed: [Row]) -> Text {
+  var writer = csv.Writer.for_people(',')
+  writer.write_row(["Id", "Name", "Date", "Counted under", "From", "To", "Years of service"])
+  for it in listed {
+    writer.write_row([
+      "{it.person_id}",
+      it.name,
+      "{it.date}",
+      it.flow.label,
+      it.from,
+      it.to,
+      it.years.to_fixed(1),
+    ])
+  }
+
+  // Excel needs this mark to read the file as UTF-8.
+  "\u{feff}{writer.take_text()}"
+}

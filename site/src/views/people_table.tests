@@ -1,0 +1,29 @@
+import test_tabs { css, open_tab, role }
+import ../invent/company { invent }
+import ../roll_call { Question, tally }
+
+with test_tabs
+
+test "a bar of the bridge lists just the people that it counts" {
+  it = tally(invent(0), Question { group: "Customers", months: (12, 23) })
+  tab = open_tab("/?group=Customers&months=12-23")
+  tab.click("Transfers out: {it.transfers_out} people")
+  expect tab.texts(css("#details tbody tr > :nth-child(3)"))
+    == List.filled(it.transfers_out, Text("Transfers out"))
+  tab.click("Redrawn in: 0 people")
+  expect tab.count(css("#details .swatch")) == 0
+}
+
+test "the download has every page of what's listed, on the chart that's shown" {
+  it = tally(invent(0), Question { group: "Customers", is_restated: true })
+  tab = open_tab("/?group=Customers&chart=today")
+  tab.click("Departures: {it.departures} people")
+  tab.click("Download CSV")
+  expect tab.downloads()[0].text().lines().size == it.departures + 1
+}
+
+test "an empty list says so" {
+  tab = open_tab("/?group=Brand&chart=today")
+  tab.click(role(:tab, "Joiners and leavers"))
+  expect tab.is_visible("Nobody joined or left this selection.")
+}
