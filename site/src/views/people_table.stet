@@ -5,8 +5,10 @@ import ../figures/people_rows
 import ../rules/calendar
 import ../rules/crossing { Flow }
 import ../state
+import ./career_dialog { CareerDialog }
 
 pub view PeopleTable(edit query: Query) {
+  var opened: Int? = none
   live flows = Flow.all.map(flow => FilterOption { value: flow.name, label: flow.label })
   live columns = [
     data_table.column("name", "Name"),
@@ -26,6 +28,13 @@ pub view PeopleTable(edit query: Query) {
     on.query: @query = value,
   )
 
+  // Back can bring in another company, where the same id is someone else's.
+  task close_career {
+    restart on @rows
+
+    @opened = none
+  }
+
   fn download() {
     Files.download(File([people_rows.as_csv(@table.matching_rows())], "joiners-and-leavers.csv"))
   }
@@ -37,6 +46,7 @@ pub view PeopleTable(edit query: Query) {
   >
     view cell(row, field) {
       match field {
+        "name" => <button class="link" on.click={@opened = row.person_id}>{row.name}</button>
         "date" => "{calendar.day_label(row.date.day_number())}"
         "flow" => <span><i class="swatch flow-{row.flow.name}"></i>{row.flow.label}</span>
         "years" => "{row.years.to_fixed(1)}"
@@ -47,4 +57,7 @@ pub view PeopleTable(edit query: Query) {
       <button on.click={download()}><Icon name={icons.download}/>"Download CSV"</button>
     }
   </DataTable>
+  if @opened is some(id) and state.people.get(id) is some(person) {
+    <CareerDialog person={person} on.close={@opened = none}/>
+  }
 }

@@ -27,3 +27,18 @@ test "an empty list says so" {
   tab.click(role(:tab, "Joiners and leavers"))
   expect tab.is_visible("Nobody joined or left this selection.")
 }
+
+test "a name opens that person's career, which goes if the selection changes under it" {
+  tab = open_tab("/")
+  tab.click("Invent another company")
+  tab.click(role(:tab, "Joiners and leavers"))
+  first = css("#details tbody tr:first-child button")
+  name = tab.texts(first)
+  date = tab.texts(css("#details tbody tr:first-child > :nth-child(2)"))[0]
+  tab.click(first)
+  expect tab.texts(css("dialog h2")) == name and tab.texts(css("dialog time")).has(date)
+  tab.click("Close")
+  tab.click(first)
+  tab.back()
+  expect not tab.is_visible(css("dialog h2"))
+}

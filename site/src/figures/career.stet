@@ -1,0 +1,46 @@
+// One person's story, and what each event in it counts as for a group.
+import ../rules/calendar { Day }
+import ../rules/crossing { Flow, crossings_on }
+import ../rules/history { History }
+import ../rules/person { Person }
+import ../rules/scope { Scope }
+import ../rules/units { Group }
+import ./people_rows { exit_label, place }
+
+// `flow` is none if the event didn't take the person across the group's edge.
+pub data Event { day: Day, title: Text, place: Text, flow: Flow? }
+
+pub fn events(person: Person, history: History, group: Group) -> List<Event> {
+  scope = Scope { history, group }
+  var story = redrawings(person, scope)
+  for index, stint in person.stints {
+    story.push(Event {
+      day: stint.from,
+      title: if index == 0 { "Hired" } else { "Moved" },
+      place: place(history, stint.team, stint.from),
+      flow: counted_as(scope, person, stint.from, [:hire, :transfer_in, :transfer_out]),
+    })
+  }
+
+  if person.latest().until is some(day) {
+    flow = counted_as(scope, person, day, [:departure])
+    story.push(Event { day, title: exit_label(person), place: "Left the company", flow })
+  }
+
+  story.sorted_by(event => event.day)
+}
+
+fn redrawings(person: Person, scope: Scope) -> List<Event> {
+  scope.history.reorgs.filter_map(reorg => {
+    day = reorg.day
+    team = try person.team_on(day - 1)
+    after = place(scope.history, team, day)
+    if person.team_on(day) is none or after == place(scope.history, team, day - 1) { return none }
+    flow = counted_as(scope, person, day, [:redrawn_in, :redrawn_out])
+    Event { day, title: reorg.change.title(), place: after, flow }
+  })
+}
+
+fn counted_as(scope: Scope, person: Person, day: Day, candidates: [Flow]) -> Flow? {
+  crossings_on(scope, person, day).first_where(it => candidates.has(it.flow))?.flow
+}

@@ -1,0 +1,30 @@
+import widgets/dialog
+import ../figures/career
+import ../rules/calendar
+import ../rules/person { Person }
+import ../state
+
+pub view CareerDialog(person: Person, on.close) {
+  live events = career.events(person, state.shown_scope.history, state.group)
+
+  <dialog.Dialog aria-label={person.name} on.close={on.close()}>
+    <h2>{person.name}</h2>
+    <p class="note">
+      "What each step counts as for {state.group.label()} ({state.shown_basis.lower_ascii()})."
+    </p>
+    <ol>
+      for index, step in @events key index {
+        <li>
+          <time>{calendar.day_label(step.day)}</time>
+          <div><b>{step.title}</b><small class="muted">{step.place}</small></div>
+          if step.flow is some(flow) {
+            <span><i class="swatch flow-{flow.name}"></i>{flow.label}</span>
+          } else {
+            <span class="muted">"Not counted"</span>
+          }
+        </li>
+      }
+    </ol>
+    <footer><button on.click={on.close()}>"Close"</button></footer>
+  </dialog.Dialog>
+}
