@@ -15,6 +15,13 @@ live settled = Selection.from_address(name => router.query(name))
 var preview: Selection? = none
 live shown = @preview else @settled
 
+// A thumb that's dragged and put back sends no change, so its preview is never kept or dropped.
+task forget_preview {
+  restart on @settled
+
+  @preview = none
+}
+
 live seed = @shown.seed
 pub live group = @shown.group
 pub live months = @shown.months

@@ -97,3 +97,18 @@ fn points(tab: BrowserTab, line: Str) -> Text {
 }
 
 fn down(headcount: Int) -> Text { (100.0 - F64(headcount) / 1.5).to_fixed(2) }
+
+test "a thumb that's dragged away and put back doesn't hold the page there" {
+  tab = open_tab("/?group=Sales")
+  tab.click("Show all months")
+  thumbs = css("#timeline .thumbs")
+  middle = tab.bounding_box(thumbs).height / 2.0
+  tab.point_at(thumbs, 8.0, middle)
+  tab.pointer_down()
+  tab.point_at(thumbs, 100.0, middle)
+  expect tab.is_visible("Show all months")
+  tab.point_at(thumbs, 0.0, middle)
+  tab.pointer_up()
+  tab.back()
+  expect_months(tab, 12, 35)
+}
