@@ -72,6 +72,8 @@ pub fn crossings_on(scope: Scope, person: Person, day: Day) -> List<Crossing> {
   eve: Day = day - 1
   served = scope.has_service(person, eve)
   serves = scope.has_service(person, day)
+  if not served and not serves { return [] }
+
   person_id = person.id
   var found = List<Crossing>()
   match (person.team_on(eve), person.team_on(day)) {
