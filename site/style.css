@@ -52,7 +52,7 @@ mark { padding: 0 0.25em; border-radius: 3px; background: var(--warning-soft); c
 .masthead h1 { font: 600 1.7rem / 1.15 var(--serif); letter-spacing: -0.01em; }
 .masthead p { margin: 0; color: var(--muted-foreground); }
 
-#headline { margin: 0; outline: none; font: 1.3rem / 1.35 var(--serif); }
+#headline { margin: 0; scroll-margin-top: 20rem; outline: none; font: 1.3rem / 1.35 var(--serif); }
 #headline button { font: 600 0.95rem var(--font-sans); }
 
 .panel {
@@ -143,4 +143,5 @@ mark { padding: 0 0.25em; border-radius: 3px; background: var(--warning-soft); c
 
 .reorg-number.elsewhere { background: var(--accent); color: var(--muted-foreground); font-weight: 400; }
 
+.cause { display: flex; align-items: center; gap: 0.5rem; min-width: 9rem; }
 .zero { color: var(--muted-foreground); font-weight: 400; }

@@ -85,6 +85,11 @@ pub fn select_months(run: Run) { show(Selection { ..@shown, months: run }) }
 
 pub fn select_bands(run: Run) { show(Selection { ..@shown, bands: run }) }
 
+// Shows everyone who was in a group in those months, on the charts of the time.
+pub fn look_back(chosen: Group, run: Run) {
+  show(Selection { seed: @seed, group: chosen, months: run })
+}
+
 pub fn picture_end(is_end: Bool) { @is_picturing_end = is_end }
 
 // The next company may never have had the selected department, so it opens at the top.

@@ -3,10 +3,12 @@ import widgets/tabs
 import ../rules/crossing { Flow }
 import ./parts_table { PartsTable }
 import ./people_table { PeopleTable }
+import ./reorgs_table { ReorgsTable }
 
 table Listing | label: Str {
   groups      | "Groups inside"
   people      | "Joiners and leavers"
+  reorgs      | "Reorganizations"
 }
 
 const everyone = Query { page_size: 10 }
@@ -36,6 +38,7 @@ pub view DetailsPanel() {
       match @listing {
         :groups => <PartsTable/>
         :people => <PeopleTable query={edit @people_query}/>
+        :reorgs => <ReorgsTable/>
       }
     </tabs.Panel>
   </section>
