@@ -56,6 +56,7 @@ mark { padding: 0 0.25em; border-radius: 3px; background: var(--warning-soft); c
 #headline button { font: 600 0.95rem var(--font-sans); }
 
 .panel {
+  --background: var(--card);
   outline: none;
   scroll-margin-block: 9rem 1rem;
   display: flex;
@@ -143,5 +144,6 @@ mark { padding: 0 0.25em; border-radius: 3px; background: var(--warning-soft); c
 
 .reorg-number.elsewhere { background: var(--accent); color: var(--muted-foreground); font-weight: 400; }
 
+[role=tabpanel] > .note { margin-top: 0.6rem; }
 .cause { display: flex; align-items: center; gap: 0.5rem; min-width: 9rem; }
 .zero { color: var(--muted-foreground); font-weight: 400; }

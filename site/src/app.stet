@@ -4,6 +4,7 @@ import ./state
 import ./views/bridge_panel { BridgePanel }
 import ./views/details_panel { DetailsPanel }
 import ./views/headline { Headline }
+import ./views/method { Method }
 import ./views/restatement_panel { RestatementPanel }
 import ./views/summary { Summary }
 import ./views/sunburst_panel { SunburstPanel }
@@ -20,12 +21,13 @@ view Page() {
     <div class="charts">
       <SunburstPanel/>
       <TimelinePanel/>
-      <ServicePanel/>
       <BridgePanel/>
+      <ServicePanel/>
       <LeaversPanel/>
     </div>
     <RestatementPanel/>
     <DetailsPanel/>
+    <Method/>
     <tooltips.Tooltips/>
   </main>
 }

@@ -24,9 +24,8 @@ pub data Finding { words: Text, lead: Lead? = none }
 pub fn about_company(divisions: [Part]) -> Finding {
   worst = divisions.max_by(part => overstatement(part.bridge))
   if worst is some(part) and overstatement(part.bridge) > 0 {
-    seems = "{part.group.label()} seems to lose {percent(part.bridge.apparent_turnover())} of its people a year"
-    words =
-      "{seems}, but {percent(part.bridge.turnover())} leave the company. The rest are still here."
+    seems = "The {part.group.label()} division seems to lose {percent(part.bridge.apparent_turnover())} of its people a year"
+    words = "{seems}, but {percent(part.bridge.turnover())} leave the company. The rest transfer or are redrawn."
     return Finding { words, lead: Lead.group(part.group) }
   }
 

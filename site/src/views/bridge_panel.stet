@@ -19,7 +19,7 @@ pub view BridgePanel() {
       <h2>"Headcount bridge"</h2>
       <p>"Start + joiners − leavers = end. Choose a bar for names."</p>
     </header>
-    <ol class="waterfall">
+    <ol class="waterfall" class.short={not @has_aging}>
       <Total label="Start" day={state.period.eve} count={state.shown_bridge.start} scale={@scale}/>
       for step in @steps {
         <li

@@ -12,7 +12,7 @@ pub view RestatementPanel() {
 
   <section class="panel" id="restatement">
     <header>
-      <h2>"What redrawing alone does to {state.group.label()}"</h2>
+      <h2>"What redrawing alone does to these figures"</h2>
       <p>
         if @effects.is_empty() {
           "Nothing, for this selection."

@@ -11,7 +11,7 @@ path { stroke: var(--card); stroke-width: 1.5; stroke-linejoin: round; }
 .depth-2 { fill: light-dark(oklch(0.85 0.065 var(--hue)), oklch(0.38 0.065 var(--hue))); }
 .depth-3 { fill: light-dark(oklch(0.76 0.1 var(--hue)), oklch(0.48 0.095 var(--hue))); }
 .hatched { fill: url(#hatching); }
-pattern rect { fill: var(--card); opacity: 0.55; }
+pattern rect { fill: var(--card); opacity: 0.42; }
 
 text {
   fill: var(--foreground);

@@ -79,7 +79,9 @@ pub view LeaversPanel() {
     <div class="labels">
       for step in @steps key step.first { <span>{turnover.step_label(step, state.months)}</span> }
     </div>
-    <p class="note">"An amber tag counts people redrawn out, who aren’t in these rates."</p>
+    if @shown.any(bar => bar.redrawn > 0) {
+      <p class="note">"Tags count people redrawn out, who aren’t in the rates."</p>
+    }
   </section>
 }
 

@@ -1,0 +1,19 @@
+import test_tabs { css, open_tab, wait }
+
+with test_tabs
+
+test "the page fits its window, and no labels of the bridge collide" {
+  tab = open_tab("/?group=Key%20accounts&service={each("0-6", "1-2")}")
+  for width in [360, 800, 1000, 1280, 1440] {
+    tab.resize(width, 800)
+    wait(500ms)
+    expect not tab.overflows_horizontally(css("html"))
+    labels = tab.bounding_boxes(css("#bridge .name"))
+    for at in 1..labels.size { expect not labels[at].overlaps(labels[at - 1]) }
+  }
+}
+
+test "clicking about at random breaks nothing" {
+  set_time_limit(120s)
+  open_tab(each("/", "/?group=Brand&chart=today&months=59-59&service=6-6")).run_random_steps(40)
+}

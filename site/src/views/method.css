@@ -1,0 +1,3 @@
+footer { --gap: 1rem 2rem; padding: 0.5rem 1rem; color: var(--muted-foreground); font-size: 0.82rem; }
+p { margin: 0; }
+b { color: var(--foreground); }

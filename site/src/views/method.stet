@@ -1,0 +1,19 @@
+// The definitions behind the figures.
+
+pub view Method() {
+  <footer class="columns">
+    <p>
+      <b>"A departure leaves the company. "</b>
+      "Turnover is departures per year, as a share of the average daily headcount. "
+      "Apparent turnover also counts everyone transferred or redrawn out, as a comparison of staff lists would."
+    </p>
+    <p>
+      <b>"A transfer crosses the edge of the selected group. "</b>
+      "A move from Web to Mobile is a transfer for each team, and nothing at all for Software, which has both."
+    </p>
+    <p>
+      <b>"Redrawing moves the edge, and not the people. "</b>
+      "Restating puts every team’s whole past where that team sits at the end of 2026, so the redrawing vanishes."
+    </p>
+  </footer>
+}
