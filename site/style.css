@@ -77,7 +77,7 @@ mark { padding: 0 0.25em; border-radius: 3px; background: var(--warning-soft); c
   display: grid;
   grid-template:
     "sunburst timeline service"
-    "sunburst bridge leavers" / minmax(0, 10fr) minmax(0, 13fr) minmax(0, 10fr);
+    "sunburst bridge leavers" / minmax(0, 12fr) minmax(0, 14.5fr) minmax(0, 10.5fr);
   gap: 0.85rem;
 }
 
@@ -145,5 +145,6 @@ mark { padding: 0 0.25em; border-radius: 3px; background: var(--warning-soft); c
 .reorg-number.elsewhere { background: var(--accent); color: var(--muted-foreground); font-weight: 400; }
 
 [role=tabpanel] > .note { margin-top: 0.6rem; }
+:where(.pin-first tr) { --row-background: var(--card); }
 .cause { display: flex; align-items: center; gap: 0.5rem; min-width: 9rem; }
 .zero { color: var(--muted-foreground); font-weight: 400; }

@@ -1,10 +1,11 @@
 .rings { position: relative; width: 100%; max-width: 30rem; margin: auto; }
 .rings > svg { display: block; width: 100%; }
 
-g { cursor: pointer; outline: none; transition: opacity var(--glide); }
+g { cursor: pointer; outline: none; }
 g:hover { filter: brightness(1.07); }
 g:focus-visible path { stroke: var(--foreground); stroke-width: 3; }
-g.dimmed { opacity: 0.4; }
+g.dimmed path { opacity: 0.4; }
+circle { fill: none; stroke: var(--input); stroke-dasharray: 3 5; }
 
 path { stroke: var(--card); stroke-width: 1.5; stroke-linejoin: round; }
 .depth-1 { fill: light-dark(oklch(0.72 0.11 var(--hue)), oklch(0.5 0.1 var(--hue))); }

@@ -94,6 +94,7 @@ view Rings(wedges: List<Wedge>, chart: Chart, other_chart: Chart) {
       >
         <rect width="2" height="6"/>
       </pattern>
+      if not @drawn.any(wedge => wedge.is_visible()) { <circle r="198"/> }
       for wedge in @drawn if wedge.is_visible() {
         <g
           role="button"

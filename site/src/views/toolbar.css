@@ -50,9 +50,12 @@ nav [aria-current] { color: var(--foreground); font-weight: 700; }
 .filter button { display: grid; place-content: center; width: 1.5rem; height: 1.5rem; border-radius: 50%; }
 .filter button:hover { background: var(--accent); }
 
-@media (width <= 58rem) {
+@media (width <= 76rem) { .filters { flex-basis: 100%; order: 2; justify-content: start; } }
+
+@media (width <= 44rem) {
   .finder { flex: 1 0 7rem; }
-  .filters { flex-basis: 100%; order: 2; justify-content: start; overflow-x: auto; }
+  .filters { overflow-x: auto; }
+  .filter { gap: 0; font-size: 0.7rem; }
   nav { flex-basis: 100%; order: 1; }
   nav button { padding-inline: 0.25rem; font-size: 0.8rem; }
   .restate { padding-inline: 0.5rem; font-size: 0.8rem; }
