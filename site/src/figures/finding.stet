@@ -22,8 +22,8 @@ pub type Lead = group(Group) | restatement
 pub data Finding { words: Text, lead: Lead? = none }
 
 pub fn about_company(divisions: [Part]) -> Finding {
-  worst = divisions.max_by(part => overstatement(part.bridge))
-  if worst is some(part) and overstatement(part.bridge) > 0 {
+  if divisions.max_by(it => overstatement(it.bridge)) is some(part)
+      and overstatement(part.bridge) > 0 {
     seems = "The {part.group.label()} division seems to lose {percent(part.bridge.apparent_turnover())} of its people a year"
     rest = if part.bridge.count(:redrawn_out) > 0 { "transfer or are redrawn" } else { "transfer" }
     words = "{seems}, but {percent(part.bridge.turnover())} leave the company. The rest {rest}."

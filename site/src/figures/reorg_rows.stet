@@ -19,8 +19,11 @@ pub fn rows(history: History, people: [Person]) -> List<Row> {
     lost = history.chart_after(index)
       .teams_in(group)
       .filter(team => not reorg.chart.contains(group, team))
-    that_day =
-      Bridge(Scope { history, group }, people, Period { eve: reorg.day - 1, last: reorg.day })
+    that_day = Bridge(Scope { history: copy history, group }, people, Period {
+      eve: reorg.day - 1,
+      last: reorg.day,
+    })
+
     Row {
       number: index + 1,
       title: reorg.change.title(),

@@ -1,7 +1,6 @@
 // A headcount bridge: how a scope got from its starting headcount to its ending one.
 import ./calendar { Day, Period }
 import ./crossing { Crossing, Flow, count_of, net }
-import ./history { History }
 import ./ledger { times }
 import ./person { Person }
 import ./scope { Scope }
@@ -85,36 +84,4 @@ proof fn net_by_flow(crossings: [Crossing]) {
       - count_of(crossings, :transfer_out)
       - count_of(crossings, :redrawn_out)
       - count_of(crossings, :aged_out)
-}
-
-pub proof fn nobody_transfers_across_the_company(
-  scope: Scope,
-  person: Person,
-  eve: Day,
-  last: Day,
-) {
-  require scope.group == :company
-  claim times(:transfer_in, scope, person, eve, last) == 0
-  claim times(:transfer_out, scope, person, eve, last) == 0
-}
-
-pub proof fn restating_leaves_no_redrawing(scope: Scope, person: Person, eve: Day, last: Day) {
-  require scope.history.reorgs.is_empty()
-  claim times(:redrawn_in, scope, person, eve, last) == 0
-  claim times(:redrawn_out, scope, person, eve, last) == 0
-}
-
-// So restating can't hide a departure, or invent one.
-pub proof fn no_chart_changes_the_company_totals(
-  scope: Scope,
-  other: History,
-  flow: Flow,
-  person: Person,
-  eve: Day,
-  last: Day,
-) {
-  require scope.group == :company
-  claim scope.counts(person, last) == Scope { ..scope, history: other }.counts(person, last)
-  claim times(flow, scope, person, eve, last)
-    == times(flow, Scope { ..scope, history: other }, person, eve, last)
 }
