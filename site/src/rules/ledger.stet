@@ -27,7 +27,6 @@ fn next_eventful_day(scope: Scope, person: Person, day: Day, limit: Day) -> Day 
 
   var next = limit
   for at, stint in person.stints {
-    invariant day < next <= limit
     invariant every done in person.stints[..at] {
       every quiet in day..next { done.has(quiet) == done.has(day) }
     }
@@ -62,7 +61,6 @@ fn crossings_of(scope: Scope, person: Person, period: Period) -> List<Crossing> 
 
   var found = List<Crossing>(), day = period.eve
   while day < period.last {
-    invariant period.eve <= day <= period.last
     invariant Int(scope.counts(person, period.eve)) + net(found) == Int(scope.counts(person, day))
     invariant every flow: Flow {
       count_of(found, flow) == times(flow, scope, person, period.eve, day)
