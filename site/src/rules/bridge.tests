@@ -25,3 +25,8 @@ test "a department that's closed by a merger has lost nobody" {
 test "a group with nobody in it has no turnover" {
   expect bridge_of(:department(:legal)).turnover() is none
 }
+
+test "a day is counted for those who join on it, and not for those who leave" {
+  expect bridge_of(:team(:web)).person_days == 70
+  expect bridge_of(:team(:call_center)).person_days == 40
+}

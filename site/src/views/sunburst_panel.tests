@@ -60,3 +60,16 @@ test "a department that doesn't exist yet is empty" {
   expect tab.count(css(".rings g")) == 0
   expect tab.is_visible("There’s nobody to count here on this day.")
 }
+
+fn color_of(tab: test_tabs.BrowserTab, group: Str) -> Text? {
+  tab.attribute(css("g[aria-label^='{group},'] > path:first-child"), "style")
+}
+
+test "a redrawn team wears the color of its division on the other chart" {
+  tab = open_tab("/")
+  (customers, commercial) = (color_of(tab, "Customers"), color_of(tab, "Commercial"))
+  expect customers != commercial
+  expect color_of(tab, "Support") == customers and color_of(tab, "Live chat") == commercial
+  tab.click("Restate on today’s chart")
+  expect color_of(tab, "Support") == commercial and color_of(tab, "Live chat") == customers
+}

@@ -112,3 +112,12 @@ test "a thumb that's dragged away and put back doesn't hold the page there" {
   tab.back()
   expect_months(tab, 12, 35)
 }
+
+test "the switch swaps the lines, and the shading lies between them" {
+  tab = open_tab("/?group=Sales")
+  (then, today) = (points(tab, "shown"), points(tab, "other"))
+  tab.click("Restate on today’s chart")
+  expect (points(tab, "shown"), points(tab, "other")) == (today, then)
+  backward = then.words().list().map(word => Text(word)).reversed().join(" ")
+  expect tab.attribute(css("polygon.gap"), "points") == "{today} {backward}"
+}

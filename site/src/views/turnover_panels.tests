@@ -77,3 +77,17 @@ test "a year is shown by month, and pointing at one reads it out" {
 test "a group with nobody in it has no rates" {
   expect open_tab("/?group=Data").texts(css("#leavers .legend b")) == ["–", "–", "–"]
 }
+
+test "the switch restates both turnover charts" {
+  then = tally(invent(0), Question { group: "Sales" })
+  today = tally(invent(0), Question { group: "Sales", is_restated: true })
+  tab = open_tab("/?group=Sales")
+  tab.click("Restate on today’s chart")
+  expected: List<Text> = [
+    today.turnover(),
+    "{today.rate(today.transfers_out).to_fixed(1)}%",
+    then.turnover(),
+  ]
+  expect tab.texts(css("#service .legend b")) == expected
+  expect tab.texts(css("#leavers .legend b")) == expected
+}
