@@ -31,12 +31,27 @@ pub type Person {
     }
   }
   claim every next in 1..@stints.size { @stints[next - 1].until == @stints[next].from }
+  // Every stint after the first is a real move, and just those who have left have a reason.
+  claim every next in 1..@stints.size { @stints[next - 1].team != @stints[next].team }
+  claim (@reason_for_leaving is none) == (@stints[@stints.size - 1].until is none)
 
 pub fn Person.hire(id: Int, name: Str, team: Team, day: Day) -> Person {
+  claim result.id == id and result.name == name and result.hired() == day
+  claim every other: Day {
+    result.team_on(other) == if other < day { none } else { some(team) }
+  }
+
   Person { id, name, stints: [Stint { team, from: day }] }
 }
 
-pub fn Person.hired(self) -> Day { @stints[0].from }
+pub fn Person.hired(self) -> Day {
+  claim @team_on(result) is not none
+  claim every day: Day {
+    if day < result { @team_on(day) is none }
+  }
+
+  @stints[0].from
+}
 
 pub fn Person.latest(self) -> Stint { @stints[@stints.size - 1] }
 
@@ -58,9 +73,29 @@ pub fn Person.team_on(self, day: Day) -> Team? {
 // A stint can only be ended once, and has to last for at least a day.
 fn Person.can_end_stint(self, day: Day) -> Bool { @latest().until is none and @latest().from < day }
 
+// Whether the person is on the staff that day, with no move or exit on record after it.
+spec fn is_settled_on(person: Person, day: Int) -> Bool {
+  person.reason_for_leaving is none and every stint in person.stints { stint.from <= day }
+}
+
+// The person's stints, with the last one ended on this day and the others as they are.
+spec fn ended_on(person: Person, day: Day) -> [Stint] {
+  last = person.stints.size - 1
+  person.stints[..last] + [Stint { ..person.stints[last], until: day }]
+}
+
 // `day` is the first in the new team. Returns false if the move is refused.
 pub fn Person.move_to(edit self, team: Team, day: Day) -> Bool {
+  spec was = old self
+  claim result == (is_settled_on(was, day - 1) and team != was.latest().team)
   claim if result { @latest() == Stint { team, from: day } } else { identical(self, old self) }
+  claim if result { @stints == ended_on(was, day) + [Stint { team, from: day }] }
+  claim @id == was.id and @name == was.name
+
+  // A move never rewrites the past.
+  claim every other: Day {
+    @team_on(other) == if result and other >= day { some(team) } else { was.team_on(other) }
+  }
 
   if not @can_end_stint(day) or team == @latest().team { return false }
   @stints[@stints.size - 1].until = day
@@ -70,7 +105,19 @@ pub fn Person.move_to(edit self, team: Team, day: Day) -> Bool {
 
 // `day` is the first on which the person isn't counted. Returns false if the exit is refused.
 pub fn Person.leave(edit self, reason: Reason, day: Day) -> Bool {
+  spec was = old self
+  claim result == is_settled_on(was, day - 1)
   claim if result { @latest().until == day } else { identical(self, old self) }
+  claim if result {
+    @stints == ended_on(was, day) and @reason_for_leaving == reason
+  }
+
+  claim @id == was.id and @name == was.name
+
+  // An exit never rewrites the past.
+  claim every other: Day {
+    @team_on(other) == if result and other >= day { none } else { was.team_on(other) }
+  }
 
   if not @can_end_stint(day) { return false }
   @stints[@stints.size - 1].until = day
