@@ -33,9 +33,24 @@ pub fn invent_history(edit rng: Rng) -> History {
   for index, change in changes {
     month = 5 + 8 * index + rng.below(4)
     if not history.reorganize(calendar.first_day_of(month), change) {
-      panic("each reorganization is later than the last")
+      panic("each reorganization is later than the last, and makes sense after any of the others")
     }
   }
 
   history
+}
+
+test "any change makes sense after all the others, in any order" (seed: u32) {
+  var rng = random.new(seed), changes = splits + mergers + new_parents, history = History()
+  rng.shuffle(edit changes)
+  for day, change in changes { expect history.reorganize(day, change) }
+}
+
+// The timeline draws its jumps there.
+test "every reorganization is on the first of a month in the records" (seed: u32) {
+  var rng = random.new(seed)
+  for reorg in invent_history(edit rng).reorgs {
+    date = calendar.date_of(reorg.day)
+    expect date.day == 1 and 2022 <= date.year <= 2026
+  }
 }

@@ -11,6 +11,9 @@ pub type Change =
   | reparent(department: Department, to: Division)
 
 pub fn Chart.first() -> Chart {
+  claim every team: Team { result.department_of(team) == team.first_department }
+  claim every department: Department { result.division_of(department) == department.first_division }
+
   Chart {
     departments: Team.all.map(team => team.first_department),
     divisions: Department.all.map(department => department.first_division),
@@ -22,6 +25,11 @@ pub fn Chart.department_of(self, team: Team) -> Department { @departments[Int(te
 pub fn Chart.division_of(self, department: Department) -> Division { @divisions[Int(department)] }
 
 pub fn Chart.contains(self, group: Group, team: Team) -> Bool {
+  // A team is in four groups: itself, its department, that one's division and the company.
+  spec home = @department_of(team)
+  claim result
+    == [Group.team(team), :department(home), :division(@division_of(home)), :company].has(group)
+
   match group {
     :company => true
     :division(division) => @division_of(@department_of(team)) == division
@@ -31,11 +39,17 @@ pub fn Chart.contains(self, group: Group, team: Team) -> Bool {
 }
 
 pub fn Chart.teams_in(self, group: Group) -> List<Team> {
+  claim every team: Team { result.has(team) == @contains(group, team) }
+
   Team.all.filter(team => @contains(group, team))
 }
 
 // A department is on the chart for as long as it has a team.
-pub fn Chart.has(self, group: Group) -> Bool { Team.all.any(team => @contains(group, team)) }
+pub fn Chart.has(self, group: Group) -> Bool {
+  claim result == any team: Team { @contains(group, team) }
+
+  Team.all.any(team => @contains(group, team))
+}
 
 pub fn Chart.parent(self, group: Group) -> Group? {
   match group {
@@ -56,20 +70,100 @@ pub fn Chart.path_to(self, group: Group) -> List<Group> {
   @path_to(parent) + [group]
 }
 
+// Whether a change makes sense on this chart. One that doesn't could move teams that its title
+// never mentions.
+pub fn Chart.allows(self, change: Change) -> Bool {
+  match change {
+    :split(source, offshoot, teams) => not @has(:department(offshoot))
+      and not teams.is_empty()
+      and teams.all(team => @department_of(team) == source)
+    :merge(closed, into) => closed != into and @has(:department(closed)) and @has(:department(into))
+    :reparent(department, to) => @has(:department(department)) and @division_of(department) != to
+  }
+}
+
+// Where a change puts a team. One that it doesn't name stays where it is.
+spec fn next_department(chart: Chart, change: Change, team: Team) -> Department {
+  match change {
+    :split(_, offshoot, teams) if teams.has(team) => offshoot
+    :merge(closed, into) if chart.department_of(team) == closed => into
+    else => chart.department_of(team)
+  }
+}
+
+// Where a change puts a department. An offshoot opens beside its source.
+spec fn next_division(chart: Chart, change: Change, department: Department) -> Division {
+  match change {
+    :split(source, offshoot, _) if department == offshoot => chart.division_of(source)
+    :reparent(moved, to) if department == moved => to
+    else => chart.division_of(department)
+  }
+}
+
+pub spec fn leads_to(before: Chart, change: Change, after: Chart) -> Bool {
+  (every team: Team {
+    after.department_of(team) == next_department(before, change, team)
+  }) and every it: Department { after.division_of(it) == next_division(before, change, it) }
+}
+
 pub fn Chart.after(self, change: Change) -> Chart {
+  claim leads_to(self, change, result)
+
   var departments = @departments, divisions = @divisions
   match change {
     :split(source, offshoot, teams) => {
-      for team in teams { departments[Int(team)] = offshoot }
+      for at, team in teams {
+        invariant every it: Team {
+          departments[Int(it)] == if teams[..at].has(it) { offshoot } else { @department_of(it) }
+        }
+
+        departments[Int(team)] = offshoot
+      }
+
       divisions[Int(offshoot)] = @division_of(source)
     }
     :merge(closed, into) => {
-      for team in @teams_in(:department(closed)) { departments[Int(team)] = into }
+      teams = @teams_in(:department(closed))
+      for at, team in teams {
+        invariant every it: Team {
+          departments[Int(it)] == if teams[..at].has(it) { into } else { @department_of(it) }
+        }
+
+        departments[Int(team)] = into
+      }
     }
     :reparent(department, to) => divisions[Int(department)] = to
   }
 
   Chart { departments, divisions }
+}
+
+pub proof fn a_split_touches_only_its_two_departments(
+  chart: Chart,
+  source: Department,
+  offshoot: Department,
+  teams: List<Team>,
+  group: Group,
+  team: Team,
+) {
+  require chart.allows(:split(source, offshoot, teams))
+  require group != :department(source) and group != :department(offshoot)
+  claim chart.after(:split(source, offshoot, teams)).contains(group, team)
+    == chart.contains(group, team)
+}
+
+pub proof fn a_merger_leaves_no_team_behind(
+  chart: Chart,
+  closed: Department,
+  into: Department,
+  team: Team,
+) {
+  require chart.allows(:merge(closed, into))
+
+  spec merged = chart.after(:merge(closed, into))
+  claim not merged.has(:department(closed))
+  claim merged.contains(:department(into), team)
+    == (chart.contains(:department(into), team) or chart.contains(:department(closed), team))
 }
 
 pub fn Change.title(self) -> Text {

@@ -1,8 +1,8 @@
 // Which chart was in force on each day. Restating the past is only a matter of swapping one
 // History for another, since no person's record mentions a department.
 import ./calendar { Day, Period }
-import ./chart { Change, Chart }
-import ./units { Group, all_groups }
+import ./chart { Change, Chart, leads_to }
+import ./units { Group, Team, all_groups }
 
 // `chart` is the one in force from `day` on.
 pub data Reorg { day: Day, change: Change, chart: Chart }
@@ -11,12 +11,33 @@ pub type History { pub readonly first: Chart, pub readonly reorgs: List<Reorg> }
   claim every later in 0..@reorgs.size {
     every earlier in 0..later { @reorgs[earlier].day < @reorgs[later].day }
   }
+  // Each chart is the one before it, with that reorganization's change and no other.
+  claim every at, reorg in @reorgs {
+    follows(reorg, if at == 0 { @first } else { @reorgs[at - 1].chart })
+  }
 
-pub fn History.new() -> History { History { first: Chart.first(), reorgs: [] } }
+spec fn follows(reorg: Reorg, before: Chart) -> Bool {
+  before.allows(reorg.change) and leads_to(before, reorg.change, reorg.chart)
+}
 
-// Returns false unless the day is later than that of every reorganization so far.
+pub fn History.new() -> History {
+  claim result.first == Chart.first() and result.reorgs.is_empty()
+
+  History { first: Chart.first(), reorgs: [] }
+}
+
+// Returns false unless the day is later than that of every reorganization so far, and the change
+// makes sense on the latest chart.
 pub fn History.reorganize(edit self, day: Day, change: Change) -> Bool {
-  if @reorgs.any(reorg => reorg.day >= day) { return false }
+  spec was = old self
+  claim result == (was.today().allows(change) and every reorg in was.reorgs { reorg.day < day })
+  claim if result {
+    @first == was.first and @reorgs == was.reorgs + [Reorg { day, change, chart: @today() }]
+  } else {
+    identical(self, was)
+  }
+
+  if @reorgs.any(reorg => reorg.day >= day) or not @today().allows(change) { return false }
   @reorgs.push(Reorg { day, change, chart: @today().after(change) })
   true
 }
@@ -27,11 +48,29 @@ pub fn History.chart_after(self, count: Int) -> read Chart {
 }
 
 // Returns how many reorganizations have been made by this day.
-pub fn History.made_by(self, day: Day) -> Int { @reorgs.count(reorg => reorg.day <= day) }
+pub fn History.made_by(self, day: Day) -> Int {
+  claim every at, reorg in @reorgs { (at < result) == (reorg.day <= day) }
 
-pub fn History.chart_on(self, day: Day) -> read Chart { @chart_after(@made_by(day)) }
+  @reorgs.count(reorg => reorg.day <= day)
+}
 
-pub fn History.today(self) -> read Chart { @chart_after(@reorgs.size) }
+pub fn History.chart_on(self, day: Day) -> read Chart {
+  // A chart is in force from the day of its reorganization until the day of the next.
+  claim if @reorgs.all(reorg => day < reorg.day) { result == @first }
+  claim every at, reorg in @reorgs {
+    if reorg.day <= day and (at + 1 == @reorgs.size or day < @reorgs[at + 1].day) {
+      result == reorg.chart
+    }
+  }
+
+  @chart_after(@made_by(day))
+}
+
+pub fn History.today(self) -> read Chart {
+  claim if @reorgs.last() is some(latest) { result == latest.chart } else { result == @first }
+
+  @chart_after(@reorgs.size)
+}
 
 pub fn History.ever_has(self, group: Group) -> Bool {
   @first.has(group) or @reorgs.any(reorg => reorg.chart.has(group))
@@ -49,11 +88,28 @@ pub fn History.children_during(self, group: Group, period: Period) -> List<Group
 
 // Whether the reorganization at this position took a team into the group, or out of it.
 pub fn History.redraws(self, index: Int, group: Group) -> Bool {
-  @chart_after(index).teams_in(group) != @chart_after(index + 1).teams_in(group)
+  require 0 <= index < @reorgs.size
+  claim result == any team: Team {
+    @chart_after(index).contains(group, team) != @chart_after(index + 1).contains(group, team)
+  }
+
+  (before, after) = (@chart_after(index), @chart_after(index + 1))
+  prove if every team in Team.all { before.contains(group, team) == after.contains(group, team) } {
+    before.teams_in(group) == after.teams_in(group)
+  } by {
+    filter_same(Team.all, team => before.contains(group, team), team => after.contains(group, team))
+  }
+
+  before.teams_in(group) != after.teams_in(group)
 }
 
 // Returns the history as if the first `count` reorganizations had always been in force.
 pub fn History.backdated(self, count: Size) -> History {
+  require count <= @reorgs.size
+  claim every day: Day {
+    result.chart_on(day) == @chart_after(max(count, @made_by(day)))
+  }
+
   History { first: @chart_after(count), reorgs: @reorgs[count..] }
 }
 

@@ -28,3 +28,19 @@ test "a reorganization that's out of order is refused" {
   expect not history.reorganize(each(5, 20), :merge(:brand, :marketing))
   expect history == support_moves_twice()
 }
+
+test "a change that makes no sense on the chart is refused" {
+  var history = support_moves_twice()
+  changes: List<Change> = [
+    :split(:software, :data_science, [:events]),  // Events is in Marketing.
+    :split(:software, :sales, [:web]),            // This would drag all of Sales into Technology.
+    :split(:software, :data_science, []),
+    :merge(:brand, :brand),
+    :merge(:brand, :enterprise),
+    :merge(:enterprise, :brand),
+    :reparent(:enterprise, :corporate),
+    :reparent(:support, :operations),
+  ]
+  for change in changes { expect not history.reorganize(30, change) }
+  expect history == support_moves_twice()
+}
