@@ -21,11 +21,15 @@ pub fn Period.days(self) -> Int { @last - @eve }
 
 // Months are counted from the first one in the records.
 pub fn first_day_of(month: Int) -> Day {
+  claim month_of(result) == month and date_of(result).day == 1
+
   date = time.Date.of(year_of(month), month.floor_mod(12) + 1, 1) else panic("no such month")
   date.day_number()
 }
 
 pub fn months(first: Int, last: Int) -> Period {
+  claim every day: Day { result.has(day) == (first <= month_of(day) <= last) }
+
   Period { eve: first_day_of(first) - 1, last: first_day_of(last + 1) - 1 }
 }
 
@@ -38,6 +42,8 @@ pub fn month_label(month: Int) -> Text { "{month_name(month)} {year_of(month)}" 
 pub fn date_of(day: Day) -> time.Date { time.Date.from_day_number(day) }
 
 pub fn month_of(day: Day) -> Int {
+  claim date_of(day).year == year_of(result) and date_of(day).month == result.floor_mod(12) + 1
+
   date = date_of(day)
   (date.year - first_year) * 12 + date.month - 1
 }

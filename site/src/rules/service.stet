@@ -20,6 +20,13 @@ pub table Band | label: Str | least: Int | start: Str {
 
 // Returns the service that's covered by the bands at these positions, and those between them.
 pub fn bands(first: Int, last: Int) -> Service {
+  require 0 <= first <= last < Band.all.size
+
+  // A length of service is in the last band that it has reached.
+  claim every days: Int {
+    result.has(days) == (first < Band.all.count(band => band.least <= days) <= last + 1)
+  }
+
   Service { least: Band.all[first].least, below: Band.all.get(last + 1)?.least }
 }
 
