@@ -1,10 +1,9 @@
 // A slow, plain model for the page's tests to compare with. It calls the roll on every day, and
-// compares it with the day before. It shares only the records with the page, and none of its
-// counting.
+// compares it with the day before. It shares only the records with the page: the stints, the units,
+// and each reorganization's day and change. It has its own calendar, and draws its own charts.
 import ./invent/company { Company }
-import ./rules/calendar
-import ./rules/chart { Chart }
-import ./rules/units { Team }
+import ./rules/chart { Change }
+import ./rules/units { Department, Division, Team }
 
 pub data Question {
   group: Text,
@@ -39,27 +38,57 @@ fn Tally.percent(self, count: Int) -> Text {
   if @person_days == 0 { "–" } else { "{@rate(count).to_fixed(1)}%" }
 }
 
-// Says of each team whether the group has it.
-fn members(chart: Chart, group: Str) -> List<Bool> {
+const new_year_2022 = 18_993
+const month_lengths = [31, 28, 31, 30, 31, 30, 31, 31, 30, 31, 30, 31]
+const february_2024 = 25
+
+pub fn first_day_of(month: Int) -> Int {
+  var day = new_year_2022
+  for past in 0..month { day += month_lengths[past % 12] + Int(past == february_2024) }
+  day
+}
+
+// Here a chart is a list of where each team sits.
+data Seat { team: Team, department: Department, division: Division }
+
+fn first_seats() -> List<Seat> {
   Team.all.map(team => {
-    department = chart.department_of(team)
-    ["Company", team.label, department.label, chart.division_of(department).label].has(group)
+    Seat { team, department: team.first_department, division: team.first_department.first_division }
   })
 }
 
+fn reseated(seats: [Seat], change: Change) -> List<Seat> {
+  seats.map(seat => match change {
+    :split(_, offshoot, teams) if teams.has(seat.team) => Seat { ..seat, department: offshoot }
+    :merge(closed, into) if seat.department == closed => {
+      host = seats.first_where(it => it.department == into) else panic("it has nothing to join")
+      Seat { ..host, team: seat.team }
+    }
+    :reparent(moved, to) if seat.department == moved => Seat { ..seat, division: to }
+    else => seat
+  })
+}
+
+// Says of each team whether the group has it.
+fn members(seats: [Seat], group: Str) -> List<Bool> {
+  seats.map(it => ["Company", it.team.label, it.department.label, it.division.label].has(group))
+}
+
 fn members_by_day(company: Company, question: Question, eve: Int, last: Int) -> List<List<Bool>> {
-  var days = List.filled(last - eve + 1, members(company.history.first, question.group))
+  var seats = first_seats()
+  var days = List.filled(last - eve + 1, members(seats, question.group))
   for reorg in company.history.reorgs {
+    seats = reseated(seats, reorg.change)
     from = if question.is_restated { 0 } else { (reorg.day - eve).clamp(0, days.size) }
-    days[from..].fill(members(reorg.chart, question.group))
+    days[from..].fill(members(seats, question.group))
   }
 
   days
 }
 
 pub fn tally(company: Company, question: Question) -> Tally {
-  eve: Int = calendar.first_day_of(question.months.0) - 1
-  last: Int = calendar.first_day_of(question.months.1 + 1) - 1
+  eve = first_day_of(question.months.0) - 1
+  last = first_day_of(question.months.1 + 1) - 1
   inside = members_by_day(company, question, eve, last)
   ever_inside = Team.all.filter(team => inside.any(day => day[Int(team)]))
   (least, below) = question.days_served
