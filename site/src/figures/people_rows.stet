@@ -6,7 +6,7 @@ import ../rules/calendar { Day, Period }
 import ../rules/crossing { Crossing, Flow }
 import ../rules/history { History }
 import ../rules/ledger
-import ../rules/person { Person }
+import ../rules/person { Person, are_numbered }
 import ../rules/scope { Scope }
 import ../rules/units { Team }
 
@@ -24,7 +24,20 @@ pub Row is fields.Fields
 
 pub fn Row.id(self) -> Text { "{@person_id} {@date} {@flow.name}" }
 
+spec fn describes(listed: Row, crossing: Crossing, people: [Person]) -> Bool {
+  listed.person_id == crossing.person_id
+    and listed.date.day_number() == crossing.day
+    and listed.flow == crossing.flow
+    and any person in people { person.id == listed.person_id and person.name == listed.name }
+}
+
 pub fn rows(scope: Scope, people: [Person], period: Period) -> List<Row> {
+  spec found = ledger.crossings(scope, people, period)
+  claim result.size == found.size
+  claim if are_numbered(people) {
+    every at, it in found { describes(result[at], it, people) }
+  }
+
   ledger.crossings(scope, people, period).map(it => row(it, people[it.person_id], scope.history))
 }
 

@@ -1,6 +1,6 @@
 import random
 import ../rules/history { History }
-import ../rules/person { Person }
+import ../rules/person { Person, are_numbered }
 import ./names
 import ./reorgs
 import ./staff
@@ -10,6 +10,8 @@ pub data Company { name: Text, history: History, people: List<Person> }
 
 // The same seed always gives the same company.
 pub fn invent(seed: Int) -> Company {
+  claim are_numbered(result.people)
+
   var rng = random.new(seed)
   history = reorgs.invent_history(edit rng)
   people = staff.invent_people(edit rng, history)

@@ -3,7 +3,7 @@ import random { Rng }
 import ../rules/calendar { Day, Period }
 import ../rules/chart { Chart }
 import ../rules/history { History }
-import ../rules/person { Person, Reason }
+import ../rules/person { Person, Reason, are_numbered }
 import ../rules/units { Team }
 import ./names
 
@@ -14,6 +14,8 @@ data Layoff { month: Int, teams: List<Team> }
 const share_laid_off = 0.33
 
 pub fn invent_people(edit rng: Rng, history: History) -> List<Person> {
+  claim are_numbered(result)
+
   var jobs = Team.all.map(team => F64(team.usual_size) * (0.9 + 0.4 * rng.float()))
   monthly_growth = Team.all.map(_ => 0.998 + 0.011 * rng.float())
   layoff = Layoff {
@@ -41,6 +43,8 @@ pub fn invent_people(edit rng: Rng, history: History) -> List<Person> {
 
 // The people who are already there when the records begin. Few have been there for long.
 fn first_staff(edit rng: Rng, jobs: [F64]) -> List<Person> {
+  claim are_numbered(result)
+
   eve = calendar.first_day_of(0) - 1
   var people = List<Person>()
   for index, team in Team.all {
@@ -54,6 +58,8 @@ fn first_staff(edit rng: Rng, jobs: [F64]) -> List<Person> {
 }
 
 fn fill_jobs(edit rng: Rng, edit people: List<Person>, jobs: [F64], period: Period) {
+  claim if are_numbered(old people) { are_numbered(people) }
+
   var vacancies = jobs.map(count => count.round().to_int_clamped())
   for person in people {
     if person.latest().until is none { vacancies[Int(person.latest().team)] -= 1 }
@@ -75,6 +81,8 @@ fn live_through(
   chart: Chart,
   cut_teams: [Team],
 ) {
+  claim person.id == old person.id
+
   if person.latest().until is not none { return }
   team = person.latest().team
   days_served = month.eve - person.hired()

@@ -62,11 +62,31 @@ pub spec fn happens(flow: Flow, scope: Scope, person: Person, eve: Day, day: Day
   }
 }
 
+// Whether a crossing really happened to this person on its day, and names the right teams.
+pub spec fn is_true_of(crossing: Crossing, scope: Scope, person: Person) -> Bool {
+  eve = Day.of(crossing.day - 1) else return false
+  (before, after) = (person.team_on(eve), person.team_on(crossing.day))
+  stays_put = crossing.flow is :redrawn_in | :redrawn_out | :aged_in | :aged_out
+  crossing.person_id == person.id
+    and happens(crossing.flow, scope, person, eve, crossing.day)
+    and crossing.from == before
+    and crossing.to == if stays_put { before } else { after }
+}
+
+pub spec fn copies(crossings: [Crossing], crossing: Crossing) -> Int {
+  crossings.count(it => it == crossing)
+}
+
 // Returns what happens to a person between the day before and this one.
 pub fn crossings_on(scope: Scope, person: Person, day: Day) -> List<Crossing> {
   claim Int(scope.counts(person, day - 1)) + net(result) == Int(scope.counts(person, day))
   claim every flow: Flow {
     count_of(result, flow) == Int(happens(flow, scope, person, day - 1, day))
+  }
+
+  claim every it in result { it.day == day and is_true_of(it, scope, person) }
+  claim every it: Crossing {
+    copies(result, it) == Int(it.day == day and is_true_of(it, scope, person))
   }
 
   eve: Day = day - 1

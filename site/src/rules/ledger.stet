@@ -1,7 +1,7 @@
 // Finds all of a period's crossings. It skips the days on which nothing can happen to a person, and
 // is proved to find just what a look at every day would.
 import ./calendar { Day, Period }
-import ./crossing { Crossing, Flow, count_of, crossings_on, happens, net }
+import ./crossing { Crossing, Flow, copies, count_of, crossings_on, happens, is_true_of, net }
 import ./person { Person }
 import ./scope { Scope }
 
@@ -59,11 +59,19 @@ fn crossings_of(scope: Scope, person: Person, period: Period) -> List<Crossing> 
     count_of(result, flow) == times(flow, scope, person, period.eve, period.last)
   }
 
+  claim every it: Crossing {
+    copies(result, it) == Int(period.has(it.day) and is_true_of(it, scope, person))
+  }
+
   var found = List<Crossing>(), day = period.eve
   while day < period.last {
     invariant Int(scope.counts(person, period.eve)) + net(found) == Int(scope.counts(person, day))
     invariant every flow: Flow {
       count_of(found, flow) == times(flow, scope, person, period.eve, day)
+    }
+
+    invariant every it: Crossing {
+      copies(found, it) == Int(period.eve < it.day <= day and is_true_of(it, scope, person))
     }
 
     next = next_eventful_day(scope, person, day, period.last)
@@ -94,6 +102,12 @@ pub fn crossings(scope: Scope, people: [Person], period: Period) -> List<Crossin
       == people.sum(person => times(flow, scope, person, period.eve, period.last))
   }
 
+  // Everything that happened is listed once, with its person, day and teams, and nothing else is.
+  claim every it: Crossing {
+    copies(result, it)
+      == people.count(person => period.has(it.day) and is_true_of(it, scope, person))
+  }
+
   var found = List<Crossing>()
   for at, person in people {
     invariant scope.headcount(people[..at], period.eve) + net(found)
@@ -101,6 +115,11 @@ pub fn crossings(scope: Scope, people: [Person], period: Period) -> List<Crossin
     invariant every flow: Flow {
       count_of(found, flow)
         == people[..at].sum(done => times(flow, scope, done, period.eve, period.last))
+    }
+
+    invariant every it: Crossing {
+      copies(found, it)
+        == people[..at].count(done => period.has(it.day) and is_true_of(it, scope, done))
     }
 
     found.append(crossings_of(scope, person, period))

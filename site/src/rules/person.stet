@@ -35,6 +35,11 @@ pub type Person {
   claim every next in 1..@stints.size { @stints[next - 1].team != @stints[next].team }
   claim (@reason_for_leaving is none) == (@stints[@stints.size - 1].until is none)
 
+// The lists find a person by their id, so it has to be their position.
+pub spec fn are_numbered(people: [Person]) -> Bool {
+  every at, person in people { person.id == at }
+}
+
 pub fn Person.hire(id: Int, name: Str, team: Team, day: Day) -> Person {
   claim result.id == id and result.name == name and result.hired() == day
   claim every other: Day {
