@@ -2,7 +2,7 @@
 // is proved to find just what a look at every day would.
 import ./calendar { Day, Period }
 import ./crossing { Crossing, Flow, copies, count_of, crossings_on, happens, is_true_of, net }
-import ./person { Person }
+import ./person { Person, one_stint_begins_at_each_move }
 import ./scope { Scope }
 
 // The number of days after `eve`, up to `last`, on which this flow happens to the person.
@@ -128,13 +128,59 @@ pub fn crossings(scope: Scope, people: [Person], period: Period) -> List<Crossin
   found
 }
 
+// Whether the person changes teams on this day, and the scope has both of them.
+pub spec fn moves_within(scope: Scope, person: Person, eve: Day, day: Day) -> Bool {
+  person.team_on(eve) is some(from)
+    and person.team_on(day) is some(to)
+    and from != to
+    and scope.has_service(person, day)
+    and scope.has_team(from, day)
+    and scope.has_team(to, day)
+}
+
+spec fn times_within(scope: Scope, person: Person, eve: Day, last: Day) -> Int {
+  decreases max(last - eve, 0)
+
+  if last <= eve { return 0 }
+  times_within(scope, person, eve, last - 1) + Int(moves_within(scope, person, last - 1, last))
+}
+
 // Counts the moves that began and ended inside the scope, and so aren't transfers.
 pub fn moves_inside(scope: Scope, people: [Person], period: Period) -> Int {
-  people.sum(person => person.stints[1..].count(stint => {
-    day = stint.from
-    period.has(day)
-      and scope.counts(person, day)
-      and person.team_on(day - 1) is some(from)
-      and scope.has_team(from, day)
-  }))
+  claim result == people.sum(person => times_within(scope, person, period.eve, period.last))
+
+  people.sum(person => moves_of(scope, person, period))
+}
+
+fn moves_of(scope: Scope, person: Person, period: Period) -> Int {
+  claim result == times_within(scope, person, period.eve, period.last)
+
+  proof each_move_begins_a_stint(scope, person, period.eve, period.last)
+  person.stints[1..].count(
+    stint => period.has(stint.from) and begins_inside(scope, person, stint.from)
+  )
+}
+
+fn begins_inside(scope: Scope, person: Person, day: Day) -> Bool {
+  scope.counts(person, day)
+    and person.hired() < day
+    and person.team_on(day - 1) is some(from)
+    and scope.has_team(from, day)
+}
+
+proof fn each_move_begins_a_stint(scope: Scope, person: Person, eve: Day, last: Day) {
+  require eve <= last
+  decreases last - eve
+  claim person.stints[1..].count(
+    it => eve < it.from <= last and begins_inside(scope, person, it.from)
+  ) == times_within(scope, person, eve, last)
+
+  if eve < last {
+    each_move_begins_a_stint(scope, person, eve, last - 1)
+    one_stint_begins_at_each_move(person, last - 1, last)
+    later = person.stints[1..]
+    prove later.count(it => eve < it.from <= last and begins_inside(scope, person, it.from))
+      == later.count(it => eve < it.from <= last - 1 and begins_inside(scope, person, it.from))
+        + (if begins_inside(scope, person, last) { later.count(it => it.from == last) } else { 0 })
+  }
 }

@@ -3,7 +3,7 @@
 import ./calendar { Day }
 import ./crossing { Flow, happens }
 import ./history { History }
-import ./ledger { times }
+import ./ledger { moves_within, times }
 import ./person { Person }
 import ./scope { Scope }
 import ./units { Department }
@@ -115,4 +115,16 @@ pub proof fn only_redrawing_makes_a_difference(
   claim then.counts(person, last) == Scope { ..then, history: other }.counts(person, last)
   claim times(flow, then, person, eve, last)
     == times(flow, Scope { ..then, history: other }, person, eve, last)
+}
+
+// A move that touches the group is a transfer in, a transfer out or a move inside, and only one.
+pub proof fn no_move_is_lost_or_counted_twice(scope: Scope, person: Person, eve: Day, day: Day) {
+  spec touches = person.team_on(eve) is some(from)
+    and person.team_on(day) is some(to)
+    and from != to
+    and (scope.has_team(from, day) or scope.has_team(to, day))
+  claim Int(happens(:transfer_in, scope, person, eve, day))
+      + Int(happens(:transfer_out, scope, person, eve, day))
+      + Int(moves_within(scope, person, eve, day))
+    == Int(touches and scope.has_service(person, day))
 }
