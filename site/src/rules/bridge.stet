@@ -1,9 +1,9 @@
 // A headcount bridge: how a scope got from its starting headcount to its ending one.
 import ./calendar { Day, Period }
-import ./crossing { Crossing, Flow, count_of, net }
-import ./ledger { times }
+import ./crossing { Crossing, Flow, count_of, net, net_by }
+import ./ledger { times, track_headcount }
 import ./person { Person }
-import ./scope { Scope }
+import ./scope { Scope, days_worked }
 
 // `person_days` is the sum of every day's headcount.
 pub type Bridge {
@@ -41,8 +41,11 @@ pub fn Bridge.new(scope: Scope, people: [Person], period: Period) -> Bridge {
     result.count(flow) == people.sum(person => times(flow, scope, person, period.eve, period.last))
   }
 
+  claim result.person_days == days_worked(scope, people, period.eve, period.last)
+
   found = ledger.crossings(scope, people, period)
   proof net_by_flow(found)
+  proof crossings_give_days_worked(found, scope, people, period, period.last)
   start = scope.headcount(people, period.eve)
   Bridge {
     start,
@@ -65,11 +68,21 @@ pub fn Bridge.apparent_turnover(self) -> F64? {
 
 // Each crossing changes the headcount from its own day to the end of the period.
 pub fn person_days(start: Int, crossings: [Crossing], period: Period) -> Int {
+  claim if crossings.all(it => period.has(it.day)) {
+    result == start * period.days() + days_gained(crossings, period.last)
+  }
+
   start * period.days() + crossings.sum(it => it.flow.sign * (period.last - it.day + 1))
+}
+
+pub spec fn days_gained(crossings: [Crossing], last: Day) -> Int {
+  crossings.sum(it => if it.day <= last { it.flow.sign * (last - it.day + 1) } else { 0 })
 }
 
 // Returns a count as a yearly percentage of the average headcount, or none if there was nobody.
 pub fn yearly_rate(count: Int, person_days: Int) -> F64? {
+  claim (result is none) == (person_days == 0)
+
   if person_days == 0 { return none }
   100.0 * F64(count) * calendar.days_in_year / F64(person_days)
 }
@@ -84,4 +97,27 @@ proof fn net_by_flow(crossings: [Crossing]) {
       - count_of(crossings, :transfer_out)
       - count_of(crossings, :redrawn_out)
       - count_of(crossings, :aged_out)
+}
+
+pub proof fn crossings_give_days_worked(
+  found: [Crossing],
+  scope: Scope,
+  people: [Person],
+  period: Period,
+  last: Day,
+) {
+  require period.eve <= last <= period.last and track_headcount(found, scope, people, period)
+  decreases last - period.eve
+  claim scope.headcount(people, period.eve) * (last - period.eve) + days_gained(found, last)
+    == days_worked(scope, people, period.eve, last)
+
+  if period.eve < last {
+    crossings_give_days_worked(found, scope, people, period, last - 1)
+    one_more_day(found, last - 1, last)
+  }
+}
+
+proof fn one_more_day(found: [Crossing], eve: Day, day: Day) {
+  require day == eve + 1
+  claim days_gained(found, day) == days_gained(found, eve) + net_by(found, day)
 }

@@ -20,6 +20,10 @@ pub data Crossing { person_id: Int, day: Day, flow: Flow, from: Team?, to: Team?
 
 pub spec fn net(crossings: [Crossing]) -> Int { crossings.sum(crossing => crossing.flow.sign) }
 
+pub spec fn net_by(crossings: [Crossing], day: Day) -> Int {
+  crossings.sum(it => if it.day <= day { it.flow.sign } else { 0 })
+}
+
 pub fn count_of(crossings: [Crossing], flow: Flow) -> Int {
   crossings.count(crossing => crossing.flow == flow)
 }

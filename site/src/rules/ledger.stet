@@ -1,7 +1,9 @@
 // Finds all of a period's crossings. It skips the days on which nothing can happen to a person, and
 // is proved to find just what a look at every day would.
 import ./calendar { Day, Period }
-import ./crossing { Crossing, Flow, copies, count_of, crossings_on, happens, is_true_of, net }
+import ./crossing {
+  Crossing, Flow, copies, count_of, crossings_on, happens, is_true_of, net, net_by,
+}
 import ./person { Person, one_stint_begins_at_each_move }
 import ./scope { Scope }
 
@@ -63,6 +65,11 @@ fn crossings_of(scope: Scope, person: Person, period: Period) -> List<Crossing> 
     copies(result, it) == Int(period.has(it.day) and is_true_of(it, scope, person))
   }
 
+  claim every it in result { period.has(it.day) }
+  claim every on in period.eve..=period.last {
+    Int(scope.counts(person, period.eve)) + net_by(result, on) == Int(scope.counts(person, on))
+  }
+
   var found = List<Crossing>(), day = period.eve
   while day < period.last {
     invariant Int(scope.counts(person, period.eve)) + net(found) == Int(scope.counts(person, day))
@@ -72,6 +79,12 @@ fn crossings_of(scope: Scope, person: Person, period: Period) -> List<Crossing> 
 
     invariant every it: Crossing {
       copies(found, it) == Int(period.eve < it.day <= day and is_true_of(it, scope, person))
+    }
+
+    invariant every it in found { period.eve < it.day <= day }
+    invariant every on in period.eve..=period.last {
+      Int(scope.counts(person, period.eve)) + net_by(found, on)
+        == Int(scope.counts(person, min(on, day)))
     }
 
     next = next_eventful_day(scope, person, day, period.last)
@@ -94,6 +107,18 @@ proof fn quiet_days_add_nothing(scope: Scope, person: Person, eve: Day, since: D
   if since < last { quiet_days_add_nothing(scope, person, eve, since, last - 1) }
 }
 
+// Whether the crossings lead from the starting headcount to that of every day in the period.
+pub spec fn track_headcount(
+  found: [Crossing],
+  scope: Scope,
+  people: [Person],
+  period: Period,
+) -> Bool {
+  (every it in found { period.has(it.day) }) and every day in period.eve..=period.last {
+    scope.headcount(people, period.eve) + net_by(found, day) == scope.headcount(people, day)
+  }
+}
+
 // Returns the crossings one person after another.
 pub fn crossings(scope: Scope, people: [Person], period: Period) -> List<Crossing> {
   claim scope.headcount(people, period.eve) + net(result) == scope.headcount(people, period.last)
@@ -108,6 +133,8 @@ pub fn crossings(scope: Scope, people: [Person], period: Period) -> List<Crossin
       == people.count(person => period.has(it.day) and is_true_of(it, scope, person))
   }
 
+  claim track_headcount(result, scope, people, period)
+
   var found = List<Crossing>()
   for at, person in people {
     invariant scope.headcount(people[..at], period.eve) + net(found)
@@ -121,6 +148,8 @@ pub fn crossings(scope: Scope, people: [Person], period: Period) -> List<Crossin
       copies(found, it)
         == people[..at].count(done => period.has(it.day) and is_true_of(it, scope, done))
     }
+
+    invariant track_headcount(found, scope, people[..at], period)
 
     found.append(crossings_of(scope, person, period))
   }

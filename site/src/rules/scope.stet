@@ -24,6 +24,15 @@ pub fn Scope.headcount(self, people: [Person], day: Day) -> Int {
   people.count(person => @counts(person, day))
 }
 
+// The sum of the headcounts on the days after `eve`, up to `last`.
+pub spec fn days_worked(scope: Scope, people: [Person], eve: Day, last: Day) -> Int {
+  decreases max(last - eve, 0)
+  claim result >= 0
+
+  if last <= eve { return 0 }
+  days_worked(scope, people, eve, last - 1) + scope.headcount(people, last)
+}
+
 // This looks at every stint on the record, and not just at the one that `team_on` finds.
 spec fn belongs_to(person: Person, department: Department, history: History, day: Day) -> Bool {
   any stint in person.stints {
