@@ -21,6 +21,8 @@ pub fn Period.days(self) -> Int { @last - @eve }
 
 // Months are counted from the first one in the records.
 pub fn first_day_of(month: Int) -> Day {
+  require 0 <= month <= month_count
+  claim never panics
   claim month_of(result) == month and date_of(result).day == 1
 
   date = time.Date.of(year_of(month), month.floor_mod(12) + 1, 1) else panic("no such month")
@@ -28,6 +30,8 @@ pub fn first_day_of(month: Int) -> Day {
 }
 
 pub fn months(first: Int, last: Int) -> Period {
+  require 0 <= first <= last < month_count
+  claim never panics
   claim every day: Day { result.has(day) == (first <= month_of(day) <= last) }
 
   Period { eve: first_day_of(first) - 1, last: first_day_of(last + 1) - 1 }

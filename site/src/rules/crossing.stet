@@ -28,6 +28,10 @@ pub fn count_of(crossings: [Crossing], flow: Flow) -> Int {
   crossings.count(crossing => crossing.flow == flow)
 }
 
+pub spec fn count_by(crossings: [Crossing], flow: Flow, day: Day) -> Int {
+  crossings.count(it => it.flow == flow and it.day <= day)
+}
+
 // What each flow means. Several things can fall on one day, so they're taken in turn. An exit comes
 // first, and is charged to where the person last worked. Then service grows, then the chart is
 // redrawn, and then people move.

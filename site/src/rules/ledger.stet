@@ -2,7 +2,7 @@
 // is proved to find just what a look at every day would.
 import ./calendar { Day, Period }
 import ./crossing {
-  Crossing, Flow, copies, count_of, crossings_on, happens, is_true_of, net, net_by,
+  Crossing, Flow, copies, count_by, count_of, crossings_on, happens, is_true_of, net, net_by,
 }
 import ./person { Person, one_stint_begins_at_each_move }
 import ./scope { Scope }
@@ -13,6 +13,11 @@ pub spec fn times(flow: Flow, scope: Scope, person: Person, eve: Day, last: Day)
 
   if last <= eve { return 0 }
   times(flow, scope, person, eve, last - 1) + Int(happens(flow, scope, person, last - 1, last))
+}
+
+// The same for all these people.
+pub spec fn total_times(flow: Flow, scope: Scope, people: [Person], eve: Day, last: Day) -> Int {
+  people.sum(person => times(flow, scope, person, eve, last))
 }
 
 spec fn is_unchanged(scope: Scope, person: Person, since: Day, day: Day) -> Bool {
@@ -70,6 +75,12 @@ fn crossings_of(scope: Scope, person: Person, period: Period) -> List<Crossing> 
     Int(scope.counts(person, period.eve)) + net_by(result, on) == Int(scope.counts(person, on))
   }
 
+  claim every on in period.eve..=period.last {
+    every flow: Flow {
+      count_by(result, flow, on) == times(flow, scope, person, period.eve, on)
+    }
+  }
+
   var found = List<Crossing>(), day = period.eve
   while day < period.last {
     invariant Int(scope.counts(person, period.eve)) + net(found) == Int(scope.counts(person, day))
@@ -87,9 +98,22 @@ fn crossings_of(scope: Scope, person: Person, period: Period) -> List<Crossing> 
         == Int(scope.counts(person, min(on, day)))
     }
 
+    invariant every on in period.eve..=period.last {
+      every flow: Flow {
+        count_by(found, flow, on) == times(flow, scope, person, period.eve, min(on, day))
+      }
+    }
+
     next = next_eventful_day(scope, person, day, period.last)
     proof quiet_days_add_nothing(scope, person, period.eve, day, next - 1)
-    found.append(crossings_on(scope, person, next))
+    latest = crossings_on(scope, person, next)
+    prove every on in period.eve..=period.last {
+      every flow: Flow {
+        count_by(latest, flow, on) == if on < next { 0 } else { count_of(latest, flow) }
+      }
+    }
+
+    found.append(latest)
     day = next
   }
 
@@ -100,8 +124,10 @@ proof fn quiet_days_add_nothing(scope: Scope, person: Person, eve: Day, since: D
   require eve <= since <= last
   decreases last - since
   require every quiet in since..=last { is_unchanged(scope, person, since, quiet) }
-  claim every flow: Flow {
-    times(flow, scope, person, eve, last) == times(flow, scope, person, eve, since)
+  claim every quiet in since..=last {
+    every flow: Flow {
+      times(flow, scope, person, eve, quiet) == times(flow, scope, person, eve, since)
+    }
   }
 
   if since < last { quiet_days_add_nothing(scope, person, eve, since, last - 1) }
@@ -116,6 +142,15 @@ pub spec fn track_headcount(
 ) -> Bool {
   (every it in found { period.has(it.day) }) and every day in period.eve..=period.last {
     scope.headcount(people, period.eve) + net_by(found, day) == scope.headcount(people, day)
+  }
+}
+
+// Whether they have as many of each flow as had happened by every day in the period.
+pub spec fn track_flows(found: [Crossing], scope: Scope, people: [Person], period: Period) -> Bool {
+  every day in period.eve..=period.last {
+    every flow: Flow {
+      count_by(found, flow, day) == total_times(flow, scope, people, period.eve, day)
+    }
   }
 }
 
@@ -134,6 +169,7 @@ pub fn crossings(scope: Scope, people: [Person], period: Period) -> List<Crossin
   }
 
   claim track_headcount(result, scope, people, period)
+  claim track_flows(result, scope, people, period)
 
   var found = List<Crossing>()
   for at, person in people {
@@ -150,6 +186,7 @@ pub fn crossings(scope: Scope, people: [Person], period: Period) -> List<Crossin
     }
 
     invariant track_headcount(found, scope, people[..at], period)
+    invariant track_flows(found, scope, people[..at], period)
 
     found.append(crossings_of(scope, person, period))
   }
