@@ -1,12 +1,15 @@
 // The bars of the two turnover charts.
 import ../rules/bridge { Bridge, yearly_rate }
 import ../rules/calendar { Period }
+import ../rules/crossing { Flow }
+import ../rules/ledger { total_times }
 import ../rules/person { Person }
-import ../rules/scope { Scope }
+import ../rules/scope { Scope, days_worked }
 import ../rules/service { Band }
-import ../selection { Run, months_label }
+import ../rules/sums { periods_add_up }
+import ../selection { Run, all_months, months_label, period_of }
 import ./axis { Axis }
-import ./monthly { Month }
+import ./monthly { Month, are_counts_of, is_count_of }
 
 pub data Leavers {
   key title: Text,
@@ -19,6 +22,12 @@ pub data Leavers {
 pub fn Leavers.turnover(self) -> F64? { yearly_rate(@departures, @person_days) }
 
 pub fn Leavers.transfer_rate(self) -> F64? { yearly_rate(@transfers, @person_days) }
+
+spec fn matches(bar: Leavers, counted: Bridge) -> Bool {
+  bar.departures == counted.count(:departure)
+    and bar.transfers == counted.count(:transfer_out)
+    and bar.person_days == counted.person_days
+}
 
 pub fn total(title: Str, parts: [Leavers]) -> Leavers {
   Leavers {
@@ -47,9 +56,23 @@ pub fn by_service(scope: Scope, people: [Person], period: Period) -> List<Leaver
 pub fn is_quarterly(selected: Run) -> Bool { selected.size() > 12 }
 
 pub fn steps(selected: Run) -> List<Run> {
+  require selected.first >= 0
+
+  // Each selected month is in one bar, and no other month is in any.
+  claim every month: Int {
+    result.count(run => run.has(month)) == Int(selected.has(month))
+  }
+
+  claim every next in 1..result.size { result[next].first == result[next - 1].last + 1 }
+  claim every run in result { run.first / 3 == run.last / 3 }
+
   length = if is_quarterly(selected) { 3 } else { 1 }
   var runs = List<Run>()
-  for step in selected.first / length..=selected.last / length {
+  for step in selected.first / length..selected.last / length + 1 {
+    invariant every month: Int {
+      runs.count(run => run.has(month)) == Int(selected.has(month) and month < step * length)
+    }
+
     first = step * length
     runs.push(Run {
       first: max(first, selected.first),
@@ -68,6 +91,46 @@ pub fn during(months: [Month], run: Run) -> Leavers {
     transfers: within.sum(month => month.count(:transfer_out)),
     redrawn: within.sum(month => month.count(:redrawn_out)),
     person_days: within.sum(month => month.person_days),
+  }
+}
+
+// This covers each bar, and the legend's total for all the selected months.
+pub proof fn the_months_add_up_to_the_bridge(
+  scope: Scope,
+  people: [Person],
+  months: [Month],
+  run: Run,
+) {
+  require all_months.has(run.first) and all_months.has(run.last)
+  require months.size == calendar.month_count and are_counts_of(months, scope, people)
+  claim if during(months, run) returns bar
+      and Bridge(scope, people, period_of(run)) returns counted {
+    matches(bar, counted)
+      and bar.redrawn == counted.count(:redrawn_out)
+      and months[run.first].start == counted.start
+      and months[run.last].end == counted.end
+  }
+
+  months_add_up(scope, people, months, run.first, run.last)
+}
+
+proof fn months_add_up(scope: Scope, people: [Person], months: [Month], first: Int, last: Int) {
+  require 0 <= first <= last < calendar.month_count
+  require months.size == calendar.month_count and are_counts_of(months, scope, people)
+  decreases last - first
+
+  spec period = calendar.months(first, last)
+  claim months[first..=last].sum(month => month.person_days)
+    == days_worked(scope, people, period.eve, period.last)
+  claim every flow: Flow {
+    months[first..=last].sum(month => month.count(flow))
+      == total_times(flow, scope, people, period.eve, period.last)
+  }
+
+  prove is_count_of(months[last], scope, people, calendar.months(last, last))
+  if first < last {
+    months_add_up(scope, people, months, first, last - 1)
+    periods_add_up(scope, people, period.eve, calendar.months(last, last).eve, period.last)
   }
 }
 
