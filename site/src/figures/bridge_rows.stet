@@ -26,6 +26,23 @@ pub data Row {
 
 pub Row is fields.Fields
 
+spec fn column(shown: Row, flow: Flow) -> Int {
+  match flow {
+    :hire => shown.hire
+    :transfer_in => shown.transfer_in
+    :redrawn_in => shown.redrawn_in
+    :aged_in => shown.aged_in
+    :departure => shown.departure
+    :transfer_out => shown.transfer_out
+    :redrawn_out => shown.redrawn_out
+    :aged_out => shown.aged_out
+  }
+}
+
+spec fn adds_up_across(shown: Row) -> Bool {
+  shown.start + Flow.all.sum(flow => column(shown, flow)) == shown.end
+}
+
 fn counted(label: Str, start: Int, end: Int, count: fn(Flow) -> Int) -> Row {
   Row {
     label,
@@ -43,11 +60,24 @@ fn counted(label: Str, start: Int, end: Int, count: fn(Flow) -> Int) -> Row {
 }
 
 pub fn row(label: Str, bridge: Bridge) -> Row {
+  claim result.start == bridge.start and result.end == bridge.end and adds_up_across(result)
+  claim every flow: Flow { column(result, flow) == flow.sign * bridge.count(flow) }
+
   counts = counted(label, bridge.start, bridge.end, flow => bridge.count(flow))
   Row { ..counts, turnover: bridge.turnover(), apparent: bridge.apparent_turnover() }
 }
 
+spec fn is_gap(shown: Row, before: Bridge, after: Bridge) -> Bool {
+  shown.start == after.start - before.start
+    and shown.end == after.end - before.end
+    and every flow: Flow {
+      column(shown, flow) == flow.sign * (after.count(flow) - before.count(flow))
+    }
+}
+
 fn difference(label: Str, before: Bridge, after: Bridge) -> Row {
+  claim is_gap(result, before, after) and adds_up_across(result)
+
   (start, end) = (after.start - before.start, after.end - before.end)
   Row {
     ..counted(label, start, end, flow => after.count(flow) - before.count(flow)),
@@ -61,10 +91,34 @@ fn points_between(before: F64?, after: F64?) -> F64? {
   (try after?.to_fixed(1).to_float()) - (try before?.to_fixed(1).to_float())
 }
 
+// Whether each column of the rows adds up to the whole gap between the two bridges.
+spec fn explain(rows: [Row], before: Bridge, after: Bridge) -> Bool {
+  rows.sum(it => it.start) == after.start - before.start
+    and rows.sum(it => it.end) == after.end - before.end
+    and every flow: Flow {
+      rows.sum(it => column(it, flow)) == flow.sign * (after.count(flow) - before.count(flow))
+    }
+}
+
+// Whether a row names a reorganization that made a difference, and has that difference.
+spec fn is_a_share(shown: Row, stages: [Bridge]) -> Bool {
+  shown.reorg_index is some(at)
+    and 0 <= at < stages.size - 1
+    and stages[at] != stages[at + 1]
+    and is_gap(shown, stages[at], stages[at + 1])
+}
+
 // Returns a row for each reorganization that made a difference, given the restatement's stages.
 pub fn effects(history: History, stages: [Bridge]) -> List<Row> {
+  require stages.size == history.reorgs.size + 1
+  claim explain(result, stages[0], stages[history.reorgs.size])
+  claim every it in result { adds_up_across(it) and is_a_share(it, stages) }
+
   var rows = List<Row>()
   for index, reorg in history.reorgs {
+    invariant explain(rows, stages[0], stages[index])
+    invariant every it in rows { adds_up_across(it) and is_a_share(it, stages) }
+
     if stages[index] == stages[index + 1] { continue }
     effect = difference(reorg.change.title(), stages[index], stages[index + 1])
     rows.push(Row { ..effect, reorg_index: index })

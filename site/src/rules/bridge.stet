@@ -1,7 +1,7 @@
 // A headcount bridge: how a scope got from its starting headcount to its ending one.
 import ./calendar { Day, Period }
 import ./crossing { Crossing, Flow, count_of, net, net_by }
-import ./ledger { times, track_headcount }
+import ./ledger { total_times, track_headcount }
 import ./person { Person }
 import ./scope { Scope, days_worked }
 
@@ -33,15 +33,19 @@ spec fn leavers_in(counts: [Int]) -> Int {
     + counts[Int(Flow.aged_out)]
 }
 
+// Whether each of a bridge's figures is what a count made day by day would give.
+pub spec fn is_bridge_of(bridge: Bridge, scope: Scope, people: [Person], period: Period) -> Bool {
+  bridge.start == scope.headcount(people, period.eve)
+    and bridge.end == scope.headcount(people, period.last)
+    and bridge.person_days == days_worked(scope, people, period.eve, period.last)
+    and every flow: Flow {
+      bridge.count(flow) == total_times(flow, scope, people, period.eve, period.last)
+    }
+}
+
 // Both ends are counted from the records, so neither is a figure put in to make the rest balance.
 pub fn Bridge.new(scope: Scope, people: [Person], period: Period) -> Bridge {
-  claim result.start == scope.headcount(people, period.eve)
-  claim result.end == scope.headcount(people, period.last)
-  claim every flow: Flow {
-    result.count(flow) == people.sum(person => times(flow, scope, person, period.eve, period.last))
-  }
-
-  claim result.person_days == days_worked(scope, people, period.eve, period.last)
+  claim is_bridge_of(result, scope, people, period)
 
   found = ledger.crossings(scope, people, period)
   proof net_by_flow(found)
@@ -120,4 +124,19 @@ pub proof fn crossings_give_days_worked(
 proof fn one_more_day(found: [Crossing], eve: Day, day: Day) {
   require day == eve + 1
   claim days_gained(found, day) == days_gained(found, eve) + net_by(found, day)
+}
+
+pub proof fn there_is_one_bridge(
+  one: Bridge,
+  other: Bridge,
+  scope: Scope,
+  people: [Person],
+  period: Period,
+) {
+  require is_bridge_of(one, scope, people, period) and is_bridge_of(other, scope, people, period)
+  claim one == other
+
+  prove every at, flow in Flow.all {
+    one.counts[at] == one.count(flow) and other.counts[at] == other.count(flow)
+  }
 }

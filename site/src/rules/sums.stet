@@ -23,7 +23,7 @@ pub proof fn periods_add_up(scope: Scope, people: [Person], eve: Day, middle: Da
   }
 }
 
-proof fn the_last_day_adds(scope: Scope, people: [Person], eve: Day, last: Day) {
+pub proof fn the_last_day_adds(scope: Scope, people: [Person], eve: Day, last: Day) {
   require eve < last
   claim every flow: Flow {
     total_times(flow, scope, people, eve, last)
