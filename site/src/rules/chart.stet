@@ -1,5 +1,7 @@
 // An organization chart, and the three ways to redraw one.
-import ./units { Department, Division, Group, Team, all_groups }
+import ./units {
+  Department, Division, Group, Team, all_departments, all_divisions, all_groups, all_teams,
+}
 
 // Each team has one department and each department one division, at its own position in a list.
 pub type Chart { departments: List<Department>, divisions: List<Division> }
@@ -60,8 +62,26 @@ pub fn Chart.parent(self, group: Group) -> Group? {
   }
 }
 
+// Whether each of a group's teams is in just one of the parts, and no other team is in any.
+pub spec fn shares_out(chart: Chart, whole: Group, parts: [Group]) -> Bool {
+  every team: Team {
+    parts.count(part => chart.contains(part, team)) == Int(chart.contains(whole, team))
+  }
+}
+
 pub fn Chart.children(self, group: Group) -> List<Group> {
-  all_groups.filter(child => @parent(child) == group and @has(child))
+  claim group is :team(_) or shares_out(self, group, result)
+
+  found = all_groups.filter(child => @parent(child) == group and @has(child))
+  prove every team: Team {
+    if group is not :team(_) {
+      found.count(child => @contains(child, team)) == Int(@contains(group, team))
+    }
+  } by {
+    one_child_has(self, group, team)
+  }
+
+  found
 }
 
 // Returns the groups from the company down to this one.
@@ -164,6 +184,30 @@ pub proof fn a_merger_leaves_no_team_behind(
   claim not merged.has(:department(closed))
   claim merged.contains(:department(into), team)
     == (chart.contains(:department(into), team) or chart.contains(:department(closed), team))
+}
+
+proof fn one_child_has(chart: Chart, group: Group, team: Team) {
+  require group is not :team(_)
+
+  spec children = all_groups.filter(child => chart.parent(child) == group and chart.has(child))
+  claim children.count(it => chart.contains(it, team)) == Int(chart.contains(group, team))
+
+  home = chart.department_of(team)
+  child: Group = match group {
+    :company => :division(chart.division_of(home))
+    :division(_) => :department(home)
+    else => :team(team)
+  }
+
+  units.is_listed_once(child)
+  prove children.count(it => chart.contains(it, team))
+    == all_groups.count(it => it == child and chart.contains(group, team))
+}
+
+pub proof fn each_level_has(chart: Chart, team: Team) {
+  claim all_divisions.count(it => chart.contains(it, team)) == 1
+  claim all_departments.count(it => chart.contains(it, team)) == 1
+  claim all_teams.count(it => chart.contains(it, team)) == 1
 }
 
 pub fn Change.title(self) -> Text {

@@ -1,38 +1,108 @@
 // What an analyst can rely on, proved for any people, any history and any days. The bridge's own
 // balance is claimed on its type.
 import ./calendar { Day }
+import ./chart { Chart, each_level_has, shares_out }
 import ./crossing { Flow, happens }
+import ./group_sums { counterpart, flows_add_up, headcounts_add_up, pooled }
 import ./history { History }
-import ./ledger { moves_within, times }
+import ./ledger { moves_within, times, total_times }
 import ./person { Person }
 import ./scope { Scope }
-import ./units { Department }
+import ./units { Department, Group, Team, all_departments, all_divisions, all_teams }
 
-pub proof fn the_departments_add_up_to_the_company(history: History, people: [Person], day: Day) {
-  claim Department.all.sum(it => Scope { history, group: :department(it) }.headcount(people, day))
-    == Scope { history, group: :company }.headcount(people, day)
-
-  company = Scope { history, group: :company }
-  prove every person in people {
-    Int(company.counts(person, day)) == Department.all.sum(
-      it => Int(Scope { history, group: :department(it) }.counts(person, day))
-    )
-  } by {
-    counted_once(history, person, day)
-  }
-
-  sum_by_rows_or_columns(
-    Department.all,
-    people,
-    (it, person) => Int(Scope { history, group: :department(it) }.counts(person, day)),
-    it => Scope { history, group: :department(it) }.headcount(people, day),
-    person => Int(company.counts(person, day)),
-  )
+spec fn is_a_level(parts: [Group]) -> Bool {
+  parts == all_divisions or parts == all_departments or parts == all_teams
 }
 
-proof fn counted_once(history: History, person: Person, day: Day) {
-  claim Int(Scope { history, group: :company }.counts(person, day))
-    == Department.all.sum(it => Int(Scope { history, group: :department(it) }.counts(person, day)))
+pub proof fn each_level_adds_up_to_the_company(
+  scope: Scope,
+  level: [Group],
+  people: [Person],
+  eve: Day,
+  last: Day,
+) {
+  require scope.group == :company and is_a_level(level) and eve <= last
+  claim level.sum(group => Scope { ..scope, group }.headcount(people, last))
+    == scope.headcount(people, last)
+  claim every flow in [Flow.hire, :departure, :aged_in, :aged_out] {
+    pooled(flow, scope, level, people, eve, last) == total_times(flow, scope, people, eve, last)
+  }
+
+  claim pooled(:transfer_in, scope, level, people, eve, last)
+    == pooled(:transfer_out, scope, level, people, eve, last)
+  claim pooled(:redrawn_in, scope, level, people, eve, last)
+    == pooled(:redrawn_out, scope, level, people, eve, last)
+
+  prove every day in eve..=last { shares_out(scope.history.chart_on(day), :company, level) } by {
+    a_level_shares_out_the_company(scope.history.chart_on(day), level)
+  }
+
+  headcounts_add_up(scope, level, people, last)
+  flows_add_up(:hire, scope, level, people, eve, last)
+  flows_add_up(:departure, scope, level, people, eve, last)
+  flows_add_up(:aged_in, scope, level, people, eve, last)
+  flows_add_up(:aged_out, scope, level, people, eve, last)
+  flows_add_up(:transfer_in, scope, level, people, eve, last)
+  flows_add_up(:redrawn_in, scope, level, people, eve, last)
+  prove every flow: Flow {
+    if counterpart(flow) is not none { total_times(flow, scope, people, eve, last) == 0 }
+  } by {
+    prove every person in people { times(flow, scope, person, eve, last) == 0 } by {
+      the_company_has_no_edge_to_cross(flow, scope, person, eve, last)
+    }
+  }
+}
+
+proof fn a_level_shares_out_the_company(chart: Chart, level: [Group]) {
+  require is_a_level(level)
+  claim shares_out(chart, :company, level)
+
+  prove every team: Team { level.count(it => chart.contains(it, team)) == 1 } by {
+    each_level_has(chart, team)
+  }
+}
+
+proof fn the_company_has_no_edge_to_cross(
+  flow: Flow,
+  scope: Scope,
+  person: Person,
+  eve: Day,
+  last: Day,
+) {
+  require scope.group == :company and counterpart(flow) is not none
+  claim times(flow, scope, person, eve, last) == 0
+}
+
+pub proof fn the_groups_inside_one_add_up_to_it(scope: Scope, people: [Person], day: Day) {
+  require scope.group is not :team(_)
+
+  spec inside = scope.history.chart_on(day).children(scope.group)
+  claim inside.sum(group => Scope { ..scope, group }.headcount(people, day))
+    == scope.headcount(people, day)
+
+  headcounts_add_up(scope, inside, people, day)
+}
+
+// It's the same person, on the same day.
+pub proof fn a_transfer_out_is_a_transfer_in(
+  scope: Scope,
+  person: Person,
+  from: Team,
+  to: Team,
+  eve: Day,
+  day: Day,
+) {
+  require person.team_on(eve) == from and person.team_on(day) == to
+
+  spec left = scope.history.chart_on(day).department_of(from)
+  spec joined = scope.history.chart_on(day).department_of(to)
+  spec crosses = left != joined and scope.has_service(person, day)
+  claim every it: Department {
+    happens(:transfer_out, Scope { ..scope, group: :department(it) }, person, eve, day)
+        == (crosses and it == left)
+      and happens(:transfer_in, Scope { ..scope, group: :department(it) }, person, eve, day)
+        == (crosses and it == joined)
+  }
 }
 
 pub proof fn nobody_who_stays_is_a_departure(scope: Scope, person: Person, eve: Day, day: Day) {

@@ -85,10 +85,12 @@ pub table Team | label: Str     | first_department: Department | usual_size: Int
 // Anything that an analyst can select.
 pub type Group = company | division(Division) | department(Department) | team(Team)
 
-pub const all_groups: List<Group> = [Group.company].list()
-  + Division.all.map(division => Group.division(division))
-  + Department.all.map(department => Group.department(department))
-  + Team.all.map(team => Group.team(team))
+pub const all_divisions: List<Group> = Division.all.map(division => Group.division(division))
+pub const all_departments: List<Group> = Department.all.map(it => Group.department(it))
+pub const all_teams: List<Group> = Team.all.map(team => Group.team(team))
+
+pub const all_groups: List<Group> =
+  [Group.company].list() + all_divisions + all_departments + all_teams
 
 pub fn Group.label(self) -> Text {
   match self {
@@ -110,3 +112,5 @@ pub fn Group.kind(self) -> Text {
 
 // A group is known by its label in lists and in the address.
 expect Set.of(all_groups.map(group => group.label())).size == all_groups.size
+
+pub proof fn is_listed_once(group: Group) { claim all_groups.count(it => it == group) == 1 }
