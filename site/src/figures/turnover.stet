@@ -1,13 +1,13 @@
 // The bars of the two turnover charts.
-import ../rules/bridge { Bridge, yearly_rate }
+import ../rules/bridge { Bridge, is_bridge_of, yearly_rate }
 import ../rules/calendar { Period }
 import ../rules/crossing { Flow }
 import ../rules/ledger { total_times }
 import ../rules/person { Person }
 import ../rules/scope { Scope, days_worked }
 import ../rules/service { Band }
-import ../rules/sums { periods_add_up }
-import ../selection { Run, all_months, months_label, period_of }
+import ../rules/sums { lengths_of_service_add_up, periods_add_up }
+import ../selection { Run, all_bands, all_months, months_label, period_of }
 import ./axis { Axis }
 import ./monthly { Month, are_counts_of, is_count_of }
 
@@ -39,10 +39,31 @@ pub fn total(title: Str, parts: [Leavers]) -> Leavers {
   }
 }
 
+fn in_bands(scope: Scope, first: Int, last: Int) -> Scope {
+  require 0 <= first <= last < Band.all.size
+
+  Scope { ..scope, service: service.bands(first, last) }
+}
+
+// Whether the bars, between them, have what a count made day by day would give.
+spec fn add_up_to(bars: [Leavers], scope: Scope, people: [Person], period: Period) -> Bool {
+  (eve, last) = (period.eve, period.last)
+  bars.sum(bar => bar.departures) == total_times(:departure, scope, people, eve, last)
+    and bars.sum(bar => bar.transfers) == total_times(:transfer_out, scope, people, eve, last)
+    and bars.sum(bar => bar.person_days) == days_worked(scope, people, eve, last)
+}
+
+spec fn are_bands_of(bars: [Leavers], scope: Scope, people: [Person], period: Period) -> Bool {
+  bars.size == Band.all.size
+    and every at, bar in bars { add_up_to([bar], in_bands(scope, at, at), people, period) }
+}
+
 // This covers every band, whichever of them the scope has, so that the others can still be chosen.
 pub fn by_service(scope: Scope, people: [Person], period: Period) -> List<Leavers> {
+  claim are_bands_of(result, scope, people, period)
+
   List.filled_by(Band.all.size, at => {
-    counted = Bridge(Scope { ..scope, service: service.bands(at, at) }, people, period)
+    counted = Bridge(in_bands(scope, at, at), people, period)
     Leavers {
       title: service.bands_label(at, at),
       departures: counted.count(:departure),
@@ -50,6 +71,46 @@ pub fn by_service(scope: Scope, people: [Person], period: Period) -> List<Leaver
       person_days: counted.person_days,
     }
   })
+}
+
+// This covers each bar, and the legend's total for all the selected bands.
+pub proof fn the_bands_add_up_to_the_bridge(
+  scope: Scope,
+  people: [Person],
+  period: Period,
+  bars: [Leavers],
+  run: Run,
+  title: Str,
+) {
+  require all_bands.has(run.first) and all_bands.has(run.last)
+  require are_bands_of(bars, scope, people, period)
+  claim if total(title, bars[run.first..=run.last]) returns bar
+      and Bridge(in_bands(scope, run.first, run.last), people, period) returns counted {
+    matches(bar, counted)
+  }
+
+  bands_add_up(scope, people, period, bars, run.first, run.last)
+}
+
+proof fn bands_add_up(
+  scope: Scope,
+  people: [Person],
+  period: Period,
+  bars: [Leavers],
+  first: Int,
+  last: Int,
+) {
+  require 0 <= first <= last < Band.all.size and are_bands_of(bars, scope, people, period)
+  decreases last - first
+  claim add_up_to(bars[first..=last], in_bands(scope, first, last), people, period)
+
+  senior = in_bands(scope, last, last)
+  prove add_up_to([bars[last]], senior, people, period)
+  if first < last {
+    (whole, junior) = (in_bands(scope, first, last), in_bands(scope, first, last - 1))
+    bands_add_up(scope, people, period, bars, first, last - 1)
+    lengths_of_service_add_up(whole, junior, senior, people, period.eve, period.last)
+  }
 }
 
 // One month's rate jumps about, so anything longer than a year is shown in calendar quarters.

@@ -8,6 +8,7 @@ import ./history { History }
 import ./ledger { moves_within, times, total_times }
 import ./person { Person }
 import ./scope { Scope }
+import ./service { Band }
 import ./units { Department, Group, Team, all_departments, all_divisions, all_teams }
 
 spec fn is_a_level(parts: [Group]) -> Bool {
@@ -197,4 +198,21 @@ pub proof fn no_move_is_lost_or_counted_twice(scope: Scope, person: Person, eve:
       + Int(happens(:transfer_out, scope, person, eve, day))
       + Int(moves_within(scope, person, eve, day))
     == Int(touches and scope.has_service(person, day))
+}
+
+// So the page can leave these two lines out, and what it shows still balances.
+pub proof fn nobody_ages_unless_service_is_selected(
+  scope: Scope,
+  person: Person,
+  eve: Day,
+  last: Day,
+) {
+  require scope.service == service.bands(0, Band.all.size - 1)
+  claim times(:aged_in, scope, person, eve, last) == 0
+  claim times(:aged_out, scope, person, eve, last) == 0
+}
+
+pub proof fn the_company_counts_everyone_on_its_staff(history: History, person: Person, day: Day) {
+  claim Scope { history, group: :company }.counts(person, day)
+    == person.stints.any(stint => stint.has(day))
 }

@@ -1,9 +1,10 @@
-// The ways in which a figure is the sum of its parts.
+// How figures add up over neighboring periods, and over neighboring bands of service.
 import ./calendar { Day }
 import ./crossing { Flow, happens }
 import ./ledger { times, total_times }
 import ./person { Person }
 import ./scope { Scope, days_worked }
+import ./service { Service }
 
 pub proof fn periods_add_up(scope: Scope, people: [Person], eve: Day, middle: Day, last: Day) {
   require eve <= middle <= last
@@ -29,5 +30,53 @@ pub proof fn the_last_day_adds(scope: Scope, people: [Person], eve: Day, last: D
     total_times(flow, scope, people, eve, last)
       == total_times(flow, scope, people, eve, last - 1)
         + people.count(person => happens(flow, scope, person, last - 1, last))
+  }
+}
+
+// Whether `junior` and `senior` are the scope, cut in two at some length of service.
+pub spec fn is_cut_into(scope: Scope, junior: Scope, senior: Scope) -> Bool {
+  cut = senior.service.least
+  scope.service.has(cut)
+    and junior == Scope { ..scope, service: Service { ..scope.service, below: cut } }
+    and senior == Scope { ..scope, service: Service { ..scope.service, least: cut } }
+}
+
+pub proof fn lengths_of_service_add_up(
+  scope: Scope,
+  junior: Scope,
+  senior: Scope,
+  people: [Person],
+  eve: Day,
+  last: Day,
+) {
+  require eve <= last and is_cut_into(scope, junior, senior)
+  decreases last - eve
+  claim scope.headcount(people, last)
+    == junior.headcount(people, last) + senior.headcount(people, last)
+  claim days_worked(scope, people, eve, last)
+    == days_worked(junior, people, eve, last) + days_worked(senior, people, eve, last)
+  claim every flow: Flow {
+    if flow is not :aged_in | :aged_out {
+      total_times(flow, scope, people, eve, last)
+        == total_times(flow, junior, people, eve, last)
+          + total_times(flow, senior, people, eve, last)
+    }
+  }
+
+  prove scope.headcount(people, last)
+    == junior.headcount(people, last) + senior.headcount(people, last)
+
+  if eve < last {
+    lengths_of_service_add_up(scope, junior, senior, people, eve, last - 1)
+    the_last_day_adds(scope, people, eve, last)
+    the_last_day_adds(junior, people, eve, last)
+    the_last_day_adds(senior, people, eve, last)
+    prove every flow: Flow {
+      if flow is not :aged_in | :aged_out {
+        people.count(person => happens(flow, scope, person, last - 1, last))
+          == people.count(person => happens(flow, junior, person, last - 1, last))
+            + people.count(person => happens(flow, senior, person, last - 1, last))
+      }
+    }
   }
 }
