@@ -1,8 +1,10 @@
 // A slow, plain model for the page's tests to compare with. It calls the roll on every day, and
 // compares it with the day before. It shares only the records with the page: the stints, the units,
 // and each reorganization's day and change. It has its own calendar, and draws its own charts.
+import time
 import ./invent/company { Company }
 import ./rules/chart { Change }
+import ./rules/person { Person }
 import ./rules/units { Department, Division, Team }
 
 pub data Question {
@@ -49,7 +51,7 @@ pub fn first_day_of(month: Int) -> Int {
 }
 
 // Here a chart is a list of where each team sits.
-data Seat { team: Team, department: Department, division: Division }
+pub data Seat { team: Team, department: Department, division: Division }
 
 fn first_seats() -> List<Seat> {
   Team.all.map(team => {
@@ -69,9 +71,22 @@ fn reseated(seats: [Seat], change: Change) -> List<Seat> {
   })
 }
 
+pub fn seats_on(company: Company, day: Int, is_restated: Bool) -> List<Seat> {
+  var seats = first_seats()
+  for reorg in company.history.reorgs {
+    if is_restated or reorg.day <= day { seats = reseated(seats, reorg.change) }
+  }
+
+  seats
+}
+
+pub fn Seat.path(self) -> List<Text> {
+  ["Company", @division.label, @department.label, @team.label]
+}
+
 // Says of each team whether the group has it.
-fn members(seats: [Seat], group: Str) -> List<Bool> {
-  seats.map(it => ["Company", it.team.label, it.department.label, it.division.label].has(group))
+pub fn members(seats: [Seat], group: Str) -> List<Bool> {
+  seats.map(seat => seat.path().has(group))
 }
 
 fn members_by_day(company: Company, question: Question, eve: Int, last: Int) -> List<List<Bool>> {
@@ -133,6 +148,74 @@ pub fn tally(company: Company, question: Question) -> Tally {
   }
 
   found
+}
+
+// A person at one point in a day: their team, and the days whose chart and service apply.
+data Standing { team: Team?, chart_day: Int, service_day: Int }
+
+fn Standing.counts(self, inside: [Bool], question: Question, hired: Int) -> Bool {
+  (least, below) = question.days_served
+  @team is some(team) and inside[Int(team)] and least <= @service_day - hired < below
+}
+
+fn team_of(person: Person, day: Int) -> Team? {
+  stint = try person.stints.last_where(it => it.from <= day)
+  if stint.until is some(until) and until <= day { none } else { stint.team }
+}
+
+// Takes a day's events in the README's order. Each comes with where it leaves the person, and what
+// it's called if it brings them in or takes them out.
+fn turns(before: Team?, after: Team?, day: Int) -> List<(Standing, Str, Str)> {
+  kept = if after is none { none } else { before }
+  arrival = if before is none { "Hires" } else { "Transfers in" }
+  [
+    (Standing { team: kept, chart_day: day - 1, service_day: day - 1 }, "", "Departures"),
+    (Standing { team: kept, chart_day: day - 1, service_day: day }, "Aged in", "Aged out"),
+    (Standing { team: kept, chart_day: day, service_day: day }, "Redrawn in", "Redrawn out"),
+    (Standing { team: after, chart_day: day, service_day: day }, arrival, "Transfers out"),
+  ]
+}
+
+// Returns a line of CSV for each time that someone joined or left, one person after another.
+pub fn listing(company: Company, question: Question) -> List<Text> {
+  eve = first_day_of(question.months.0) - 1
+  last = first_day_of(question.months.1 + 1) - 1
+  inside = members_by_day(company, question, eve, last)
+  ever_inside = Team.all.filter(team => inside.any(day => day[Int(team)]))
+  var lines = List<Text>()
+  for person in company.people {
+    if not person.stints.any(stint => ever_inside.has(stint.team)) { continue }
+    hired = person.stints[0].from
+    for day in eve + 1..=last {
+      var was = Standing {
+        team: team_of(person, day - 1),
+        chart_day: day - 1,
+        service_day: day - 1,
+      }
+
+      for (now, joined, left) in turns(was.team, team_of(person, day), day) {
+        is_in = now.counts(inside[now.chart_day - eve], question, hired)
+        if is_in != was.counts(inside[was.chart_day - eve], question, hired) {
+          from = place(company, question, was) else "New hire"
+          to = place(company, question, now) else (person.reason_for_leaving?.label else "")
+          date = time.Date.from_day_number(day)
+          years = (F64(day - hired) / 365.25).to_fixed(1)
+          lines.push(
+            "{person.id},{person.name},{date},{if is_in { joined } else { left }},{from},{to},{years}"
+          )
+        }
+
+        was = now
+      }
+    }
+  }
+
+  lines
+}
+
+fn place(company: Company, question: Question, standing: Standing) -> Text? {
+  team = try standing.team
+  seats_on(company, standing.chart_day, question.is_restated)[Int(team)].path()[1..].join(" › ")
 }
 
 pub fn plus(count: Int) -> Text {

@@ -1,0 +1,137 @@
+// An invented company seldom has several things happen to one person on one day. These generated
+// ones have so few days and teams that it happens all the time.
+import random { Rng }
+import ./figures/bridge_rows
+import ./figures/career
+import ./figures/people_rows
+import ./figures/sunburst
+import ./invent/company { Company }
+import ./roll_call { Question, first_day_of, listing, tally }
+import ./rules/bridge { Bridge }
+import ./rules/calendar
+import ./rules/chart { Change }
+import ./rules/history { History }
+import ./rules/ledger
+import ./rules/person { Person, Reason }
+import ./rules/scope { Scope }
+import ./rules/service
+import ./rules/units { Group, Team }
+
+// These are counted from 1 January 2023. They're the edges of January and February, and the days
+// to be hired on to reach six months of service at one of those.
+const days = [-184, -183, -152, -125, -1, 0, 1, 30, 31, 58, 59]
+
+const teams: List<Team> = [:web, :analytics, :firmware, :inspection, :warehouse, :buying]
+
+const changes: List<Change> = [
+  :split(:software, :data_science, [:analytics, :vision]),
+  :split(:logistics, :sourcing, [:buying, :planning]),
+  :merge(:quality, :hardware),
+  :merge(:data_science, :logistics),
+  :reparent(:logistics, :technology),
+  :reparent(:logistics, :operations),
+  :reparent(:hardware, :operations),
+]
+
+const groups: List<Group> = [
+  :company, :division(:technology), :division(:operations), :department(:software),
+  :department(:hardware), :department(:logistics), :department(:data_science), :team(:buying),
+]
+
+fn busy_company(seed: u32) -> Company {
+  var rng = random.new(seed), history = History(), people = List<Person>()
+  for offset in days {
+    day = first_day_of(12) + offset
+    _ = history.reorganize(day, changes[rng.below(changes.size)])
+    for edit person in people {
+      if rng.chance(0.1) {
+        _ = person.leave(Reason.all[rng.below(Reason.all.size)], day)
+      }
+
+      if rng.chance(0.4) { _ = person.move_to(any_team(edit rng), day) }
+    }
+
+    people.push(Person.hire(people.size, "Person {people.size}", any_team(edit rng), day))
+  }
+
+  Company { name: "Busy", history, people }
+}
+
+fn any_team(edit rng: Rng) -> Team { teams[rng.below(teams.size)] }
+
+table Length | first_band: Int | last_band: Int | least: Int | below: Int {
+  everyone   | 0               | 6              | 0          | 99_999
+  newcomers  | 0               | 0              | 0          | 183
+  the_rest   | 1               | 6              | 183        | 99_999
+}
+
+type Month = Int where 11 <= it <= 14
+
+data Case { seed: u32, first: Month, last: Month, length: Length, is_restated: Bool }
+  where first <= last
+
+fn Case.scope(self, company: Company, group: Group) -> Scope {
+  history = if @is_restated { company.history.restated() } else { copy company.history }
+  Scope { history, group, service: service.bands(@length.first_band, @length.last_band) }
+}
+
+fn Case.question(self, group: Group) -> Question {
+  Question {
+    group: group.label(),
+    months: (@first, @last),
+    days_served: (@length.least, @length.below),
+    is_restated: @is_restated,
+  }
+}
+
+test "a bridge's row, rates and all, agrees with the roll call" (asked: Case) {
+  company = busy_company(asked.seed)
+  period = calendar.months(asked.first, asked.last)
+  columns =
+    "start hire transfer_in redrawn_in departure transfer_out redrawn_out end turnover apparent"
+  for group in groups {
+    (scope, expected) = (asked.scope(company, group), tally(company, asked.question(group)))
+    row = bridge_rows.row("Row", Bridge(scope, company.people, period))
+    expect "Row {columns.words().list().map(field => row.cell(field)).join(" ")}"
+      == expected.table_row("Row")
+    expect (row.aged_in, -row.aged_out) == (expected.aged_in, expected.aged_out)
+    expect ledger.moves_inside(scope, company.people, period) == expected.moves_inside
+  }
+}
+
+test "every field of the CSV agrees with the roll call" (asked: Case) {
+  company = busy_company(asked.seed)
+  period = calendar.months(asked.first, asked.last)
+  for group in groups {
+    rows = people_rows.rows(asked.scope(company, group), company.people, period)
+    expect people_rows.as_csv(rows).lines()[1..].map(line => Text(line))
+      == listing(company, asked.question(group))
+  }
+}
+
+test "the sunburst's wedges agree with the roll call" (asked: Case) {
+  company = busy_company(asked.seed)
+  wedges =
+    sunburst.layout(asked.scope(company, :company), company.people, first_day_of(asked.first) - 1)
+  everyone = tally(company, asked.question(:company)).start
+  for wedge in wedges {
+    if not groups.has(wedge.group) { continue }
+    expected = tally(company, asked.question(wedge.group)).start
+    expect wedge.count == expected
+    expect ((wedge.end - wedge.start) * F64(everyone)).is_near(F64(expected), 0.001)
+  }
+}
+
+test "a career counts just the events that the roll call lists, in the same order" (seed: u32) {
+  company = busy_company(seed)
+  group = groups[seed % groups.size]
+  told = company.people.flat_map(person => {
+    career.events(person, company.history, group).filter_map(event => {
+      flow = try event.flow
+      "{person.id},{person.name},{calendar.date_of(event.day)},{flow.label}"
+    })
+  })
+
+  listed = listing(company, Question { group: group.label(), months: (5, 14) })
+  expect told == listed.map(line => line.split(',').list()[..4].join(","))
+}
