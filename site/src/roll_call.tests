@@ -12,7 +12,11 @@ pub data Question {
   months: (Int, Int) = (12, 35),
   days_served: (Int, Int) = (0, 99_999),
   is_restated: Bool = false,
+  backdated: Int = 0,
 }
+
+// Whether to take the reorganization at this position as having always been in force.
+fn Question.backdates(self, position: Int) -> Bool { @is_restated or position < @backdated }
 
 pub data Tally {
   start: Int = 0,
@@ -36,7 +40,7 @@ pub fn Tally.turnover(self) -> Text { @percent(@departures) }
 
 pub fn Tally.apparent(self) -> Text { @percent(@departures + @transfers_out + @redrawn_out) }
 
-fn Tally.percent(self, count: Int) -> Text {
+pub fn Tally.percent(self, count: Int) -> Text {
   if @person_days == 0 { "–" } else { "{@rate(count).to_fixed(1)}%" }
 }
 
@@ -71,10 +75,10 @@ fn reseated(seats: [Seat], change: Change) -> List<Seat> {
   })
 }
 
-pub fn seats_on(company: Company, day: Int, is_restated: Bool) -> List<Seat> {
+pub fn seats_on(company: Company, question: Question, day: Int) -> List<Seat> {
   var seats = first_seats()
-  for reorg in company.history.reorgs {
-    if is_restated or reorg.day <= day { seats = reseated(seats, reorg.change) }
+  for at, reorg in company.history.reorgs {
+    if question.backdates(at) or reorg.day <= day { seats = reseated(seats, reorg.change) }
   }
 
   seats
@@ -85,16 +89,14 @@ pub fn Seat.path(self) -> List<Text> {
 }
 
 // Says of each team whether the group has it.
-pub fn members(seats: [Seat], group: Str) -> List<Bool> {
-  seats.map(seat => seat.path().has(group))
-}
+fn members(seats: [Seat], group: Str) -> List<Bool> { seats.map(seat => seat.path().has(group)) }
 
 fn members_by_day(company: Company, question: Question, eve: Int, last: Int) -> List<List<Bool>> {
   var seats = first_seats()
   var days = List.filled(last - eve + 1, members(seats, question.group))
-  for reorg in company.history.reorgs {
+  for at, reorg in company.history.reorgs {
     seats = reseated(seats, reorg.change)
-    from = if question.is_restated { 0 } else { (reorg.day - eve).clamp(0, days.size) }
+    from = if question.backdates(at) { 0 } else { (reorg.day - eve).clamp(0, days.size) }
     days[from..].fill(members(seats, question.group))
   }
 
@@ -158,7 +160,7 @@ fn Standing.counts(self, inside: [Bool], question: Question, hired: Int) -> Bool
   @team is some(team) and inside[Int(team)] and least <= @service_day - hired < below
 }
 
-fn team_of(person: Person, day: Int) -> Team? {
+pub fn team_of(person: Person, day: Int) -> Team? {
   stint = try person.stints.last_where(it => it.from <= day)
   if stint.until is some(until) and until <= day { none } else { stint.team }
 }
@@ -215,7 +217,7 @@ pub fn listing(company: Company, question: Question) -> List<Text> {
 
 fn place(company: Company, question: Question, standing: Standing) -> Text? {
   team = try standing.team
-  seats_on(company, standing.chart_day, question.is_restated)[Int(team)].path()[1..].join(" › ")
+  seats_on(company, question, standing.chart_day)[Int(team)].path()[1..].join(" › ")
 }
 
 pub fn plus(count: Int) -> Text {

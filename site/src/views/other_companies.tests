@@ -1,0 +1,194 @@
+// Reads back every panel, for companies other than the first.
+import test_tabs { BrowserTab, css, open_tab, role }
+import time
+import ../invent/company { Company, invent }
+import ../roll_call {
+  Question, Tally, first_day_of, listing, minus, plus, seats_on, tally, team_of,
+}
+
+with test_tabs
+
+const band_edges = [0, 183, 365, 730, 1096, 1826, 3652, 99_999]
+
+data Visit {
+  seed: Int,
+  group: Text,
+  months: (Int, Int),
+  bands: (Int, Int) = (0, 6),
+  is_restated: Bool = false,
+}
+
+// These have the changes that the first company lacks, and the ones that depend on their order.
+const visits: List<Visit> = [
+  // Data splits from Software.
+  Visit { seed: 1, group: "Software", months: (10, 19) },
+  // Sourcing splits from Logistics after that has moved here.
+  Visit { seed: 2, group: "Customers", months: (20, 59), bands: (1, 3) },
+  // Quality's teams arrive by a merger, and IT leaves.
+  Visit { seed: 4, group: "Technology", months: (20, 33), is_restated: true },
+  // Legal merges into Finance.
+  Visit { seed: 6, group: "Finance", months: (0, 11), bands: (3, 6) },
+  Visit { seed: 4_294_967_295, group: "Operations", months: (0, 0), is_restated: true },
+]
+
+fn Visit.open(self) -> BrowserTab {
+  chart = if @is_restated { "today" } else { "then" }
+  brushes = "months={@months.0}-{@months.1}&service={@bands.0}-{@bands.1}"
+  open_tab("/?company={@seed}&group={@group}&{brushes}&chart={chart}")
+}
+
+fn Visit.question(self) -> Question {
+  days_served = (band_edges[@bands.0], band_edges[@bands.1 + 1])
+  Question { group: @group, months: @months, days_served, is_restated: @is_restated }
+}
+
+test "the charts of other companies agree with the roll call" {
+  set_time_limit(120s)
+  visit = each(visits)
+  (tab, company) = (visit.open(), invent(visit.seed))
+  expect_figures(tab, company, visit.question())
+  expect_bands(tab, company, visit.question())
+}
+
+test "the tables of other companies agree with the roll call" {
+  set_time_limit(120s)
+  visit = each(visits)
+  (tab, company) = (visit.open(), invent(visit.seed))
+  expect_shares(tab, company, visit.question())
+  expect_groups_inside(tab, company, visit.question())
+  expect_people(tab, company, visit.question())
+  expect_reorganizations(tab, company)
+}
+
+test "no figure is left over from the last company, going on or going Back" {
+  set_time_limit(120s)
+  visit = Visit { seed: 4_294_967_295, group: "Company", months: (30, 32), bands: (0, 2) }
+  tab = visit.open()
+  tab.click("Invent another company")
+  expect_figures(tab, invent(0), visit.question())
+  tab.back()
+  expect_figures(tab, invent(visit.seed), visit.question())
+}
+
+// A bridge from left to right, with its leavers negative.
+fn lines_of(it: Tally, question: Question) -> List<Int> {
+  shown = if question.days_served == (0, 99_999) { 3 } else { 4 }
+  joiners = [it.start, it.hires, it.transfers_in, it.redrawn_in, it.aged_in]
+  leavers = [-it.departures, -it.transfers_out, -it.redrawn_out, -it.aged_out]
+  joiners[..=shown].list() + leavers[..shown] + [it.end]
+}
+
+fn signed(count: Int) -> Text {
+  if count < 0 { minus(-count) } else { plus(count) }
+}
+
+fn written(it: Tally, question: Question) -> List<Text> {
+  var cells = lines_of(it, question).map(signed)
+  cells[0] = it.start.with_commas()
+  cells[cells.size - 1] = it.end.with_commas()
+  cells
+}
+
+fn expect_figures(tab: BrowserTab, company: Company, question: Question) {
+  it = tally(company, question)
+  other = tally(company, Question { ..question, is_restated: not question.is_restated })
+  expect tab.texts(css("#bridge .bar")) == written(it, question)
+  expect tab.has_text(css("#bridge .note"), "transfers: {it.moves_inside} move")
+  expect tab.texts(css("#summary .figure"))[1..3] == [it.turnover(), it.apparent()]
+  expect tab.texts(css(".hub b")) == [it.start.with_commas()]
+  expect tab.texts(css("#timeline .legend b")) == [it.end.with_commas(), other.end.with_commas()]
+  rates = [it.turnover(), it.percent(it.transfers_out), other.turnover()]
+  expect tab.texts(css("#service .legend b")) == rates
+  expect tab.texts(css("#leavers .legend b")) == rates
+}
+
+fn expect_bands(tab: BrowserTab, company: Company, question: Question) {
+  for band in 0..7 {
+    it = tally(company, Question {
+      ..question,
+      days_served: (band_edges[band], band_edges[band + 1]),
+    })
+
+    expect tab.name_of(css("#service .column:nth-child({band + 1})"))
+      .ends_with(": departures {it.turnover()}, transfers out {it.percent(it.transfers_out)}")
+  }
+}
+
+fn expect_shares(tab: BrowserTab, company: Company, question: Question) {
+  then = Question { ..question, is_restated: false }
+  var before = tally(company, then), shares = 0
+  expect counts_in_row(tab, 0) == written(before, question)
+  for at in 0..company.history.reorgs.size {
+    after = tally(company, Question { ..then, backdated: at + 1 })
+    if Tally { ..after, moves_inside: before.moves_inside } == before { continue }
+    (from, to) = (lines_of(before, question), lines_of(after, question))
+    expect tab.texts(css("#restatement .reorg-number")).get(shares) == "{at + 1}"
+    shares += 1
+    expect counts_in_row(tab, shares)
+      == List.filled_by(to.size, line => signed(to[line] - from[line]))
+    before = after
+  }
+
+  expect tab.count(css("#restatement .cause")) == shares and shares > 0
+  expect counts_in_row(tab, shares + 1) == written(before, question)
+}
+
+// Leaves out the row's name, and its two rates.
+fn counts_in_row(tab: BrowserTab, row: Int) -> List<Text> {
+  cells = tab.texts(css("#restatement tbody tr:nth-child({row + 1}) > *"))
+  cells[1..cells.size - 2].list()
+}
+
+fn expect_groups_inside(tab: BrowserTab, company: Company, question: Question) {
+  var inside = Set<Text>()
+  for month in question.months.0..=question.months.1 + 1 {
+    for seat in seats_on(company, question, first_day_of(month) - 1) {
+      if seat.path().find(question.group) is some(depth) { _ = inside.add(seat.path()[depth + 1]) }
+    }
+  }
+
+  var rows = List<Text>()
+  for group in inside {
+    it = tally(company, Question { ..question, group })
+    rows.push("{group} {written(it, question).join(" ")} {it.turnover()} {it.apparent()}")
+  }
+
+  expect tab.texts(css("#details tbody tr")).sorted() == rows.sorted()
+}
+
+fn expect_people(tab: BrowserTab, company: Company, question: Question) {
+  tab.click(role(:tab, "Joiners and leavers"))
+  tab.click("Download CSV")
+  saved = tab.downloads()[0].text().lines()[1..].map(line => Text(line))
+  expect saved.sorted() == listing(company, question).sorted()
+  expect tab.texts(css("#details tbody tr")) == saved[..min(saved.size, 10)].map(line => {
+    cells = line.split(',').list()
+    "{cells[1]} {spoken(cells[2])} {cells[3..].join(" ")}"
+  })
+}
+
+// Turns 2023-03-01 into 1 Mar 2023.
+fn spoken(written_date: Str) -> Text {
+  date = time.Date.parse(written_date) else panic("that isn't a date")
+  names = "Jan Feb Mar Apr May Jun Jul Aug Sep Oct Nov Dec".words().list()
+  "{date.day} {names[date.month - 1]} {date.year}"
+}
+
+fn expect_reorganizations(tab: BrowserTab, company: Company) {
+  tab.click(role(:tab, "Reorganizations"))
+  then = Question { group: "Company" }
+  expect tab.texts(css("#details tbody tr")) == List.filled_by(7, at => {
+    reorg = company.history.reorgs[at]
+    before = seats_on(company, then, reorg.day - 1)
+    moved =
+      seats_on(company, then, reorg.day).filter(seat => not before.has(seat)).map(it => it.team)
+    redrawn = company.people.count(person => {
+      team_of(person, reorg.day - 1) is some(team)
+        and moved.has(team)
+        and team_of(person, reorg.day) is not none
+    })
+
+    date = spoken("{time.Date.from_day_number(reorg.day)}")
+    "{at + 1} {reorg.change.title()} {date} {moved.map(team => team.label).join(", ")} {redrawn}"
+  })
+}
