@@ -70,6 +70,10 @@ pub fn by_month(scope: Scope, people: [Person]) -> List<Month> {
   months
 }
 
+pub fn axis_for(months: [Month]) -> Axis {
+  Axis.fitting(months.map(it => F64(max(it.first_day, max(it.start, it.end)))))
+}
+
 // Returns the points of a headcount line, a month to each unit across and 100 units high.
 // Reorganizations take effect on the first of a month, so the line jumps there.
 pub fn line(months: [Month], axis: Axis) -> List<Text> {

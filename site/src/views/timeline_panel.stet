@@ -1,4 +1,3 @@
-import ../figures/axis { Axis }
 import ../figures/monthly
 import ../rules/calendar
 import ../selection { Run, all_months }
@@ -8,8 +7,7 @@ import ./plot { Brush, Plot, Thumbs }
 pub view TimelinePanel() {
   var pointed: Int? = none
   live read_out = @pointed else state.months.last
-  live axis =
-    Axis.fitting((state.shown_months + state.other_months).map(it => F64(max(it.start, it.end))))
+  live axis = monthly.axis_for(state.shown_months + state.other_months)
   live shown = monthly.line(state.shown_months, @axis)
   live other = monthly.line(state.other_months, @axis)
 
