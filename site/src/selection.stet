@@ -12,6 +12,8 @@ pub fn Run.between(one: Int, other: Int) -> Run {
 
 pub fn Run.has(self, position: Int) -> Bool { @first <= position <= @last }
 
+pub spec fn Run.is_within(self, all: Run) -> Bool { all.first <= @first and @last <= all.last }
+
 pub fn Run.size(self) -> Int { @last - @first + 1 }
 
 pub const all_months = Run { first: 0, last: calendar.month_count - 1 }
@@ -57,6 +59,8 @@ pub fn Selection.from_address(query: fn(Str) -> Text?) -> Selection {
 fn read_seed(text: Text?) -> u32? { u32.of(try text?.to_int()) }
 
 fn read_run(text: Text?, limits: Run) -> Run? {
+  claim if result is some(run) { run.is_within(limits) }
+
   written = try text
   (before, after) = written.cut('-')
   (first, last) = (try before.to_int(), try after?.to_int())

@@ -22,6 +22,12 @@ pub fn Drag.reaching(self, cell: Int, all: Run) -> Run {
   }
 }
 
+pub proof fn no_drag_leaves_the_row(selected: Run, all: Run, pressed: Int, reached: Int) {
+  require all.first == 0
+  require selected.is_within(all) and all.has(pressed) and all.has(reached)
+  claim Drag.begin(selected, all, pressed).reaching(reached, all).is_within(all)
+}
+
 test "a drag sweeps, stretches or slides, and stays inside the row" {
   (selected, all) = (Run.between(3, 6), Run.between(0, 9))
   for (from, to, first, last) in [

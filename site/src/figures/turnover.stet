@@ -82,7 +82,7 @@ pub proof fn the_bands_add_up_to_the_bridge(
   run: Run,
   title: Str,
 ) {
-  require all_bands.has(run.first) and all_bands.has(run.last)
+  require run.is_within(all_bands)
   require are_bands_of(bars, scope, people, period)
   claim if total(title, bars[run.first..=run.last]) returns bar
       and Bridge(in_bands(scope, run.first, run.last), people, period) returns counted {
@@ -162,7 +162,7 @@ pub proof fn the_months_add_up_to_the_bridge(
   months: [Month],
   run: Run,
 ) {
-  require all_months.has(run.first) and all_months.has(run.last)
+  require run.is_within(all_months)
   require months.size == calendar.month_count and are_counts_of(months, scope, people)
   claim if during(months, run) returns bar
       and Bridge(scope, people, period_of(run)) returns counted {

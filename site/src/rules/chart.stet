@@ -71,6 +71,7 @@ pub spec fn shares_out(chart: Chart, whole: Group, parts: [Group]) -> Bool {
 
 pub fn Chart.children(self, group: Group) -> List<Group> {
   claim group is :team(_) or shares_out(self, group, result)
+  claim every child in result { all_groups.has(child) and @has(child) and child != group }
 
   found = all_groups.filter(child => @parent(child) == group and @has(child))
   prove every team: Team {

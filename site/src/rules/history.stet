@@ -78,8 +78,16 @@ pub fn History.ever_has(self, group: Group) -> Bool {
 
 // Returns the groups that were directly under this one on the period's eve, or on any day of it.
 pub fn History.children_during(self, group: Group, period: Period) -> List<Group> {
+  claim every day in period.eve..=period.last {
+    every child in @chart_on(day).children(group) { result.has(child) }
+  }
+
   var found = List<Group>()
-  for count in @made_by(period.eve)..=@made_by(period.last) {
+  for count in @made_by(period.eve)..@made_by(period.last) + 1 {
+    invariant every done in @made_by(period.eve)..count {
+      every child in @chart_after(done).children(group) { found.has(child) }
+    }
+
     found.append(@chart_after(count).children(group))
   }
 
