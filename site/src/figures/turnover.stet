@@ -105,7 +105,6 @@ proof fn bands_add_up(
   claim add_up_to(bars[first..=last], in_bands(scope, first, last), people, period)
 
   senior = in_bands(scope, last, last)
-  prove add_up_to([bars[last]], senior, people, period)
   if first < last {
     (whole, junior) = (in_bands(scope, first, last), in_bands(scope, first, last - 1))
     bands_add_up(scope, people, period, bars, first, last - 1)

@@ -27,10 +27,8 @@ pub fn steps(bridge: Bridge, flows: [Flow]) -> List<Step> {
   claim if covers(flows, bridge) and result.last() is some(step) { step.after == bridge.end }
 
   var made = List<Step>(), level = bridge.start
-  for at, flow in flows {
-    invariant made.size == at and are_joined(made, bridge, flows)
+  for flow in flows {
     invariant level == (made.last()?.after else bridge.start)
-    invariant level == bridge.start + flows[..at].sum(it => it.sign * bridge.count(it))
 
     after = level + flow.sign * bridge.count(flow)
     made.push(Step { flow, before: level, after })

@@ -79,6 +79,7 @@ pub fn person_days(start: Int, crossings: [Crossing], period: Period) -> Int {
   start * period.days() + crossings.sum(it => it.flow.sign * (period.last - it.day + 1))
 }
 
+// The person-days that the crossings have added or taken away by the close of this day.
 pub spec fn days_gained(crossings: [Crossing], last: Day) -> Int {
   crossings.sum(it => if it.day <= last { it.flow.sign * (last - it.day + 1) } else { 0 })
 }
@@ -117,6 +118,8 @@ pub proof fn crossings_give_days_worked(
 
   if period.eve < last {
     crossings_give_days_worked(found, scope, people, period, last - 1)
+
+    // Each crossing so far counts for one more day, and together they make that day's headcount.
     one_more_day(found, last - 1, last)
   }
 }

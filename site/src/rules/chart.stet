@@ -133,13 +133,7 @@ pub fn Chart.after(self, change: Change) -> Chart {
   var departments = @departments, divisions = @divisions
   match change {
     :split(source, offshoot, teams) => {
-      for at, team in teams {
-        invariant every it: Team {
-          departments[Int(it)] == if teams[..at].has(it) { offshoot } else { @department_of(it) }
-        }
-
-        departments[Int(team)] = offshoot
-      }
+      for team in teams { departments[Int(team)] = offshoot }
 
       divisions[Int(offshoot)] = @division_of(source)
     }

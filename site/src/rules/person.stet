@@ -134,13 +134,4 @@ pub proof fn one_stint_begins_at_each_move(person: Person, eve: Day, day: Day) {
   require day == eve + 1
   claim person.stints[1..].count(it => it.from == day)
     == Int(person.team_on(eve) is some(from) and person.team_on(day) is some(to) and from != to)
-
-  later = person.stints[1..]
-  if later.find_where(it => it.from == day) is some(at) {
-    prove person.stints[at].has(eve) and person.stints[at + 1].has(day)
-    count_differs_at(later, at, it => it.from == day, _ => false)
-  } else if person.stints.find_where(it => it.has(day)) is some(at) {
-    prove at == 0 or later[at - 1].from != day
-    prove at == 0 or person.stints[at].has(eve)
-  }
 }
