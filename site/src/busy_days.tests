@@ -3,10 +3,12 @@
 import random { Rng }
 import ./figures/bridge_rows
 import ./figures/career
+import ./figures/finding
 import ./figures/people_rows
+import ./figures/reorg_rows
 import ./figures/sunburst
 import ./invent/company { Company }
-import ./roll_call { Question, first_day_of, listing, tally }
+import ./roll_call { Question, first_day_of, listing, seats_on, tally, team_of }
 import ./rules/bridge { Bridge }
 import ./rules/calendar
 import ./rules/chart { Change }
@@ -134,4 +136,66 @@ test "a career counts just the events that the roll call lists, in the same orde
 
   listed = listing(company, Question { group: group.label(), months: (5, 14) })
   expect told == listed.map(line => line.split(',').list()[..4].join(","))
+}
+
+fn place_on(company: Company, team: Team, day: Int) -> Text {
+  seats_on(company, Question { group: "Company" }, day)[Int(team)].path()[1..].join(" › ")
+}
+
+test "a career has a step each time that the person's place changes, and no others" (seed: u32) {
+  company = busy_company(seed)
+  for person in company.people {
+    var expected = List<(Int, Text)>()
+    for offset in days {
+      day = first_day_of(12) + offset
+      (before, after) = (team_of(person, day - 1), team_of(person, day))
+      if before is some(team) {
+        if after is none {
+          expected.push((day, "Left the company"))
+        } else if place_on(company, team, day) != place_on(company, team, day - 1) {
+          expected.push((day, place_on(company, team, day)))
+        }
+      }
+
+      if after is some(team) and after != before {
+        expected.push((day, place_on(company, team, day)))
+      }
+    }
+
+    told = career.events(person, company.history, :company)
+    expect told.map(event => (Int(event.day), event.place)) == expected
+  }
+}
+
+test "a reorganization's row has the teams whose place changed, and their people" (seed: u32) {
+  company = busy_company(seed)
+  rows = reorg_rows.rows(company.history, company.people)
+  expect rows.size == company.history.reorgs.size
+  for at, reorg in company.history.reorgs {
+    (eve, day) = (reorg.day - 1, reorg.day)
+    moved = Team.all.filter(team => place_on(company, team, eve) != place_on(company, team, day))
+    expect rows[at].teams == moved.map(team => team.label).join(", ")
+    expect rows[at].people == company.people.count(person => {
+      team_of(person, eve) is some(team) and moved.has(team) and team_of(person, day) is not none
+    })
+  }
+}
+
+test "the headline says that the charts read the same only if every figure does" (asked: Case) {
+  company = busy_company(asked.seed)
+  period = calendar.months(asked.first, asked.last)
+  both = [false, true].map(is_restated => Case { ..asked, is_restated })
+  for group in groups {
+    // A department that has closed has a headline of its own.
+    if not company.history.today().has(group) { continue }
+    bridges = both.map(it => Bridge(it.scope(company, group), company.people, period))
+    tallies = both.map(it => roll_call.Tally {
+      ..tally(company, it.question(group)),
+      first_day: 0,
+      moves_inside: 0,
+    })
+
+    said = finding.about_group(group, company.history, bridges[0], bridges[1]).words
+    expect said.contains("reads the same") == (tallies[0] == tallies[1])
+  }
 }

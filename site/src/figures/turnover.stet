@@ -213,3 +213,4 @@ pub fn axis_for(bars: [Leavers]) -> Axis {
 
 expect steps(Run.between(4, 6)) == [Run.between(4, 4), Run.between(5, 5), Run.between(6, 6)]
 expect steps(Run.between(2, 16)).map(run => run.size()) == [1, 3, 3, 3, 3, 2]
+expect [11, 12].map(last => steps(Run.between(0, last)).size) == [12, 5]
