@@ -26,6 +26,7 @@ The company, group, brushes and switch are kept in the address, so a link shares
 Where the brief is silent, the page decides as follows.
 
 - People work in teams, teams are in departments, and departments are in divisions. A reorganization moves whole teams, so restating never has to guess.
+- A reorganization has to make sense on the chart of its day. A split takes only its source's teams, to a department that has none. A merger needs two open departments, and a new parent has to be new.
 - The records run from 2022 to 2026, and "today" is the end of 2026.
 - Joiners and leavers are hires and departures, transfers, and people *redrawn* in or out by a reorganization. Service is measured on each day, so with a range of it selected, people also *age* in and out.
 - Headcount is taken at the close of a day. An exit is dated on the first day that the person isn't counted.
@@ -35,20 +36,58 @@ Where the brief is silent, the page decides as follows.
 
 ## What's proved
 
-These hold for any people, charts, group, dates and length of service, whenever the code returns. They're in site/src/rules.
+These hold for any people, charts, group, dates and length of service, whenever the code returns. The files are in site/src/rules and site/src/figures.
+
+**The records**
+
+- A person's stints never overlap, and nobody is in two departments on one day (person.stet, scope.stet).
+- A move or an exit is accepted exactly when the person hasn't left, and it's later than their hire and their last move. A move must also be to another team. Neither changes where the person was on an earlier day (person.stet).
+- A split, a merger or a new parent moves just the teams or the department that it names. A split changes no group but its two departments, and a merger leaves no team behind (chart.stet).
+- Each chart is the one before it with one change, and is in force from that change's day until the next one's (history.stet).
+- Months are the calendar's, and bands of service have no gaps or overlaps (calendar.stet, service.stet).
+
+**The bridge**
 
 - Every bridge balances. Its start and end are each counted from the records, and each line between them equals a count made day by day (bridge.stet, ledger.stet).
-- A transfer is counted exactly when someone with the selected service changes teams, and that day's chart has one of the two teams inside the group and the other outside (crossing.stet).
-- A person's stints never overlap, and nobody is in two departments on one day (person.stet, scope.stet). The departments' full headcounts add up to the company's.
-- Someone who hasn't left is never a departure, and someone who never changed teams is never a transfer. The company as a whole has no transfers.
+- The person-days that turnover divides by are the sum of each day's headcount (bridge.stet).
+- A transfer is counted exactly when someone with the selected service changes teams, and that day's chart has one of the two teams inside the group and the other outside. If it has both inside, that's counted as a move inside instead (crossing.stet, ledger.stet).
+- Someone who hasn't left is never a departure, and someone who never changed teams is never a transfer. The company as a whole has no transfers, and counts everyone on its staff when no length of service is selected (promises.stet).
+- Each time that someone joins or leaves is found once, with the right person, day and teams, and nothing else is found (ledger.stet). The list has a row for each, with that person's id and name, the date and the line of the bridge (people_rows.stet).
+- Each bar of the bridge begins where the last ended, and together they reach its end if no line with anyone on it is left out (waterfall.stet). Nobody ages in or out unless a length of service is selected (promises.stet).
+
+**What adds up**
+
+- The divisions add up to the company in headcount, hires, departures and aging, and so do the departments, and the teams. At each level, transfers in equal transfers out, and the same goes for redrawing. One department's transfer out is another's transfer in, on the same day (promises.stet).
+- On any day, the headcounts of the groups directly inside one add up to its own (promises.stet).
+- Each month's figures for the timeline equal a count made day by day (monthly.stet). Any run of months has the same start, end, departures, transfers out, people redrawn out and person-days as its bridge. Each selected month is in just one bar (turnover.stet).
+- Any run of bands of service has the same departures, transfers out and person-days as its bridge (turnover.stet).
+
+**Restating**
+
 - Restating uses today's chart on every day, leaves nobody redrawn, and changes none of the company's headcounts, joiners or leavers. It can only count a person differently if it puts one of their teams on the other side of the group's edge (history.stet, promises.stet).
+- Its stages begin with the bridge as it was, and end with the one on today's chart. A reorganization has no share in the difference if it took no team into or out of the group, or came before the selected months (restatement.stet).
+- In the table, each row's counts add up across, and the shares add up to the whole difference in each count (bridge_rows.stet).
+
+### Where the proofs stop
+
+They end at whole numbers and records, before anything is turned into a rate, words or a shape. They don't cover state.stet or the views, which hand the selection from one proved function to the next.
+
+They take some definitions as given, so read these as part of the claims: `happens`, which says what each line of the bridge means; `Scope.counts` and the one-line tests that it calls; `Chart.allows`; and the tables of units and of bands.
 
 ## What's only tested
 
-- What a split, a merger or a new parent does to a chart, which chart is in force on a day, which teams it puts in a group, and where months and bands of service begin. The proofs take those as given.
-- Average headcount and every rate, the monthly series, each reorganization's share of a difference, and the names, dates and places in the lists.
-- The invented company.
-- All that's drawn, and that the controls pass the right selection to the rules. Page tests read back figures, bars, lines and tables, and compare them with a slow daily roll call (site/src/roll_call.tests). Others interrupt drags, go Back, resize the window and click at random.
+- The division that makes a rate, its rounding, and the differences between rates.
+- That a reorganization which did touch a group gets the right share of the difference.
+- The places, reasons and years of service in the lists, and the text of the CSV.
+- The sunburst, which does its own counting, and the careers, the list of reorganizations and the headline.
+- The invented company, apart from the rules for its records and that its ids are in order.
+- All that's drawn, and that the controls pass the right selection to the rules.
+
+Most of these are compared with a slow daily roll call, which has its own calendar and draws its own charts (site/src/roll_call.tests). Page tests do that for six companies, by reading back figures, bars, tables and the download. busy_days.tests does it for small generated companies in which hires, moves, exits and reorganizations keep falling on the same day. Other page tests interrupt drags, go Back, resize the window and click at random.
+
+## What's checked as it runs
+
+The page panics, and doesn't show a wrong figure, if it's asked for months or bands that are backward or out of range, or if an invented move, exit or reorganization is refused. Nonsense in the address gets a default first.
 
 ## The code
 
