@@ -42,3 +42,22 @@ test "a name opens that person's career, which goes if the selection changes und
   tab.back()
   expect not tab.is_visible(css("dialog h2"))
 }
+
+fn lines_about(name: Str, address: Str) -> List<Text> {
+  tab = open_tab(address)
+  tab.click(role(:tab, "Joiners and leavers"))
+  tab.click("Download CSV")
+  tab.downloads()[0].text().lines().filter_map(line => Text(try line.cut_text(",{name},").1))
+}
+
+test "someone who moves inside Sales on the day that it splits neither joins nor leaves" {
+  expect lines_about("Tariq Lang", "/?company=78&months=48-48&group=Telesales").size == 1
+  group = each("Sales", "Enterprise")
+  expect lines_about("Tariq Lang", "/?company=78&months=48-48&group={group}").is_empty()
+}
+
+test "someone who leaves Brand on the day that it merges is its transfer, and not Marketing's" {
+  expect lines_about("Dalia Lopez", "/?company=2&months=31-31&group=Brand")
+    == ["2024-08-01,Transfers out,Commercial › Brand › Studio,Corporate › Legal › Contracts,0.6"]
+  expect lines_about("Dalia Lopez", "/?company=2&months=31-31&group=Marketing").is_empty()
+}
