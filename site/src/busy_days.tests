@@ -142,6 +142,26 @@ fn place_on(company: Company, team: Team, day: Int) -> Text {
   seats_on(company, Question { group: "Company" }, day)[Int(team)].path()[1..].join(" › ")
 }
 
+test "no list or career puts anyone where they weren't at the close of a day" (seed: u32) {
+  company = busy_company(seed)
+  scope = Scope { history: copy company.history, group: groups[seed % groups.size] }
+  for row in people_rows.rows(scope, company.people, calendar.months(5, 14)) {
+    (person, day) = (company.people[row.person_id], row.date.day_number())
+    if team_of(person, day - 1) is some(team) {
+      expect row.from == place_on(company, team, day - 1)
+    }
+
+    if team_of(person, day) is some(team) { expect row.to == place_on(company, team, day) }
+  }
+
+  for person in company.people {
+    for event in career.events(person, company.history, scope.group) {
+      team = team_of(person, event.day) else continue
+      expect event.place == place_on(company, team, event.day)
+    }
+  }
+}
+
 test "a career has a step each time that the person's place changes, and no others" (seed: u32) {
   company = busy_company(seed)
   for person in company.people {

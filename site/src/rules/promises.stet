@@ -106,6 +106,29 @@ pub proof fn a_transfer_out_is_a_transfer_in(
   }
 }
 
+spec fn is_on_the_list(scope: Scope, person: Person, day: Day) -> Bool {
+  person.team_on(day) is some(team) and scope.has_team(team, day)
+}
+
+// Transfers and redrawing are what a comparison of two days' staff lists would find. So nobody
+// leaves a group that they weren't in, or joins one that they never left.
+pub proof fn only_those_who_come_or_go_are_counted(
+  scope: Scope,
+  person: Person,
+  eve: Day,
+  day: Day,
+) {
+  spec was_listed = is_on_the_list(scope, person, eve)
+  spec is_listed = is_on_the_list(scope, person, day)
+  spec stays = person.team_on(eve) is not none
+    and person.team_on(day) is not none
+    and scope.has_service(person, day)
+  claim [Flow.transfer_in, :redrawn_in].count(flow => happens(flow, scope, person, eve, day))
+    == Int(stays and is_listed and not was_listed)
+  claim [Flow.transfer_out, :redrawn_out].count(flow => happens(flow, scope, person, eve, day))
+    == Int(stays and was_listed and not is_listed)
+}
+
 pub proof fn nobody_who_stays_is_a_departure(scope: Scope, person: Person, eve: Day, day: Day) {
   require eve < day and person.latest().until is none
   claim not happens(:departure, scope, person, eve, day)
