@@ -30,7 +30,7 @@ Where the brief is silent, the page decides as follows.
 - The records run from 2022 to 2026, and "today" is the end of 2026.
 - Joiners and leavers are hires and departures, transfers, and people *redrawn* in or out by a reorganization. Service is measured on each day, so with a range of it selected, people also *age* in and out.
 - Headcount is taken at the close of a day. An exit is dated on the first day that the person isn't counted.
-- On one day, exits come first, then service grows, then the chart is redrawn, and then people move. So someone who leaves a team on the day that it's redrawn can be both redrawn out and transferred in.
+- On one day, exits come first, and then service grows. Then each person goes straight from their team on the old chart to their team on the new one. If that takes them into or out of a group, it's a transfer when either chart has the group's edge between the two teams, and otherwise they're redrawn.
 - Turnover is departures per year over the average daily headcount. A year is 365.25 days, so a band of service can begin a day off the anniversary.
 - Reorganizations are backdated from the oldest on. Where two affect the same figure, each one's share depends on that order, though their total doesn't.
 
@@ -50,7 +50,8 @@ These hold for any people, charts, group, dates and length of service, whenever 
 
 - Every bridge balances. Its start and end are each counted from the records, and each line between them equals a count made day by day (bridge.stet, ledger.stet).
 - The person-days that turnover divides by are the sum of each day's headcount (bridge.stet).
-- A transfer is counted exactly when someone with the selected service changes teams, and that day's chart has one of the two teams inside the group and the other outside. If it has both inside, that's counted as a move inside instead (crossing.stet, ledger.stet).
+- Someone who stays with the company, and has the selected service, is transferred or redrawn exactly when they're in the group on one day and not on the next, or the other way round. They're counted once (promises.stet).
+- A change of teams that takes someone in or out is a transfer, unless both teams were redrawn across the edge that day. If they're in the group on both days, it's counted as a move inside (promises.stet, ledger.stet).
 - Someone who hasn't left is never a departure, and someone who never changed teams is never a transfer. The company as a whole has no transfers, and counts everyone on its staff when no length of service is selected (promises.stet).
 - Each time that someone joins or leaves is found once, with the right person, day and teams, and nothing else is found (ledger.stet). The list has a row for each, with that person's id and name, the date and the line of the bridge (people_rows.stet).
 - Each bar of the bridge begins where the last ended, and together they reach its end if no line with anyone on it is left out (waterfall.stet). Nobody ages in or out unless a length of service is selected (promises.stet).

@@ -172,7 +172,8 @@ test "a career has a step each time that the person's place changes, and no othe
       if before is some(team) {
         if after is none {
           expected.push((day, "Left the company"))
-        } else if place_on(company, team, day) != place_on(company, team, day - 1) {
+        } else if after == team
+            and place_on(company, team, day) != place_on(company, team, day - 1) {
           expected.push((day, place_on(company, team, day)))
         }
       }
@@ -196,7 +197,7 @@ test "a reorganization's row has the teams whose place changed, and their people
     moved = Team.all.filter(team => place_on(company, team, eve) != place_on(company, team, day))
     expect rows[at].teams == moved.map(team => team.label).join(", ")
     expect rows[at].people == company.people.count(person => {
-      team_of(person, eve) is some(team) and moved.has(team) and team_of(person, day) is not none
+      [eve, day].all(on => team_of(person, on) is some(team) and moved.has(team))
     })
   }
 }

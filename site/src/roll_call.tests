@@ -103,6 +103,10 @@ fn members_by_day(company: Company, question: Question, eve: Int, last: Int) -> 
   days
 }
 
+fn change_sides(teams: [Team], inside: [List<Bool>], at: Int) -> Bool {
+  teams.all(team => inside[at - 1][Int(team)] != inside[at][Int(team)])
+}
+
 pub fn tally(company: Company, question: Question) -> Tally {
   eve = first_day_of(question.months.0) - 1
   last = first_day_of(question.months.1 + 1) - 1
@@ -135,14 +139,22 @@ pub fn tally(company: Company, question: Question) -> Tally {
         } else if day > stint.from {
           found.aged_in += Int(was_in and served == least)
           found.aged_out += Int(was_in and served == below)
-          found.redrawn_in += Int(serves and is_in and not was_in)
-          found.redrawn_out += Int(serves and was_in and not is_in)
+          found.redrawn_in += Int(day < until and serves and is_in and not was_in)
+          found.redrawn_out += Int(day < until and serves and was_in and not is_in)
         } else if index == 0 {
           found.hires += Int(is_present)
         } else if serves {
-          came_from_inside = inside[day - eve][Int(person.stints[index - 1].team)]
-          found.transfers_in += Int(is_in and not came_from_inside)
-          found.transfers_out += Int(came_from_inside and not is_in)
+          previous = person.stints[index - 1].team
+          came_from_inside = inside[day - eve - 1][Int(previous)]
+          (comes, goes) = (is_in and not came_from_inside, came_from_inside and not is_in)
+          if change_sides([previous, stint.team], inside, day - eve) {
+            found.redrawn_in += Int(comes)
+            found.redrawn_out += Int(goes)
+          } else {
+            found.transfers_in += Int(comes)
+            found.transfers_out += Int(goes)
+          }
+
           found.moves_inside += Int(came_from_inside and is_in)
         }
       }
@@ -167,14 +179,21 @@ pub fn team_of(person: Person, day: Int) -> Team? {
 
 // Takes a day's events in the README's order. Each comes with where it leaves the person, and what
 // it's called if it brings them in or takes them out.
-fn turns(before: Team?, after: Team?, day: Int) -> List<(Standing, Str, Str)> {
+fn turns(before: Team?, after: Team?, day: Int, is_redrawn: Bool) -> List<(Standing, Str, Str)> {
   kept = if after is none { none } else { before }
-  arrival = if before is none { "Hires" } else { "Transfers in" }
+  arrival = if before is none {
+    "Hires"
+  } else if is_redrawn {
+    "Redrawn in"
+  } else {
+    "Transfers in"
+  }
+
+  going = if is_redrawn { "Redrawn out" } else { "Transfers out" }
   [
     (Standing { team: kept, chart_day: day - 1, service_day: day - 1 }, "", "Departures"),
     (Standing { team: kept, chart_day: day - 1, service_day: day }, "Aged in", "Aged out"),
-    (Standing { team: kept, chart_day: day, service_day: day }, "Redrawn in", "Redrawn out"),
-    (Standing { team: after, chart_day: day, service_day: day }, arrival, "Transfers out"),
+    (Standing { team: after, chart_day: day, service_day: day }, arrival, going),
   ]
 }
 
@@ -195,7 +214,11 @@ pub fn listing(company: Company, question: Question) -> List<Text> {
         service_day: day - 1,
       }
 
-      for (now, joined, left) in turns(was.team, team_of(person, day), day) {
+      team = team_of(person, day)
+      is_redrawn = was.team is some(one)
+        and team is some(other)
+        and change_sides([one, other], inside, day - eve)
+      for (now, joined, left) in turns(was.team, team, day, is_redrawn) {
         is_in = now.counts(inside[now.chart_day - eve], question, hired)
         if is_in != was.counts(inside[was.chart_day - eve], question, hired) {
           from = place(company, question, was) else "New hire"

@@ -18,29 +18,31 @@ pub fn events(person: Person, history: History, group: Group) -> List<Event> {
       day: stint.from,
       title: if index == 0 { "Hired" } else { "Moved" },
       place: place(history, stint.team, stint.from),
-      flow: counted_as(scope, person, stint.from, [:hire, :transfer_in, :transfer_out]),
+      flow: counted_as(scope, person, stint.from),
     })
   }
 
   if person.latest().until is some(day) {
-    flow = counted_as(scope, person, day, [:departure])
+    flow = counted_as(scope, person, day)
     story.push(Event { day, title: exit_label(person), place: "Left the company", flow })
   }
 
   story.sorted_by(event => event.day)
 }
 
+// Someone who moves or leaves on the day of a reorganization has just that step.
 fn redrawings(person: Person, scope: Scope) -> List<Event> {
   scope.history.reorgs.filter_map(reorg => {
     day = reorg.day
     team = try person.team_on(day - 1)
     after = place(scope.history, team, day)
-    if person.team_on(day) is none or after == place(scope.history, team, day - 1) { return none }
-    flow = counted_as(scope, person, day, [:redrawn_in, :redrawn_out])
+    if person.team_on(day) != team or after == place(scope.history, team, day - 1) { return none }
+    flow = counted_as(scope, person, day)
     Event { day, title: reorg.change.title(), place: after, flow }
   })
 }
 
-fn counted_as(scope: Scope, person: Person, day: Day, candidates: [Flow]) -> Flow? {
-  crossings_on(scope, person, day).first_where(it => candidates.has(it.flow))?.flow
+// With every length of service, a person crosses the edge at most once in a day.
+fn counted_as(scope: Scope, person: Person, day: Day) -> Flow? {
+  crossings_on(scope, person, day).first()?.flow
 }

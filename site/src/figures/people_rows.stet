@@ -42,16 +42,16 @@ pub fn rows(scope: Scope, people: [Person], period: Period) -> List<Row> {
 }
 
 fn row(crossing: Crossing, person: Person, history: History) -> Row {
-  // These follow the order of a day's events, in case a reorganization falls on this one.
   (eve, day) = (crossing.day - 1, crossing.day)
-  from_day = if crossing.flow is :transfer_in | :transfer_out { day } else { eve }
+
+  // Service grows before the chart is redrawn, if both fall on one day.
   to_day = if crossing.flow is :aged_in | :aged_out { eve } else { day }
   Row {
     person_id: person.id,
     name: person.name,
     date: calendar.date_of(day),
     flow: crossing.flow,
-    from: crossing.from.map(team => place(history, team, from_day)) else "New hire",
+    from: crossing.from.map(team => place(history, team, eve)) else "New hire",
     to: crossing.to.map(team => place(history, team, to_day)) else exit_label(person),
     years: (F64(day - person.hired()) / calendar.days_in_year).round_to(1),
   }

@@ -1,5 +1,6 @@
 // Every way in which a person comes into a scope or goes out of it.
 import ./calendar { Day }
+import ./history { teams_are_redrawn_together }
 import ./person { Person }
 import ./scope { Scope }
 import ./units { Team }
@@ -15,7 +16,8 @@ pub table Flow | label: Str      | sign: Int {
   aged_out     | "Aged out"      | -1
 }
 
-// `from` is none for a hire, and `to` for a departure. They only differ otherwise in a transfer.
+// `from` is none for a hire, and `to` for a departure. They're the same when someone ages in or
+// out.
 pub data Crossing { person_id: Int, day: Day, flow: Flow, from: Team?, to: Team? }
 
 pub spec fn net(crossings: [Crossing]) -> Int { crossings.sum(crossing => crossing.flow.sign) }
@@ -32,9 +34,16 @@ pub spec fn count_by(crossings: [Crossing], flow: Flow, day: Day) -> Int {
   crossings.count(it => it.flow == flow and it.day <= day)
 }
 
+// Whether the group's edge runs between these teams on either day's chart. If it doesn't, going
+// from one to the other can't be what took someone in or out.
+pub fn is_across_edge(scope: Scope, from: Team, to: Team, eve: Day, day: Day) -> Bool {
+  scope.has_team(from, eve) != scope.has_team(to, eve)
+    or scope.has_team(from, day) != scope.has_team(to, day)
+}
+
 // What each flow means. Several things can fall on one day, so they're taken in turn. An exit comes
-// first, and is charged to where the person last worked. Then service grows, then the chart is
-// redrawn, and then people move.
+// first, and is charged to where the person last worked. Then service grows, and then the person
+// goes straight from their team on the eve's chart to their team on the day's.
 pub spec fn happens(flow: Flow, scope: Scope, person: Person, eve: Day, day: Day) -> Bool {
   (before, after) = (person.team_on(eve), person.team_on(day))
   serves = scope.has_service(person, day)
@@ -47,34 +56,42 @@ pub spec fn happens(flow: Flow, scope: Scope, person: Person, eve: Day, day: Day
       and serves
       and not scope.has_service(person, eve)
     :aged_out => after is not none and scope.counts(person, eve) and not serves
-    :redrawn_in => before is some(team)
-      and after is not none
-      and serves
-      and not scope.has_team(team, eve)
-      and scope.has_team(team, day)
-    :redrawn_out => before is some(team)
-      and after is not none
-      and serves
-      and scope.has_team(team, eve)
-      and not scope.has_team(team, day)
-    :transfer_in => before is some(from)
+    :transfer_in | :redrawn_in => before is some(from)
       and after is some(to)
       and serves
-      and not scope.has_team(from, day)
+      and not scope.has_team(from, eve)
       and scope.has_team(to, day)
-    :transfer_out => before is some(from)
+      and is_across_edge(scope, from, to, eve, day) == (flow == :transfer_in)
+    :transfer_out | :redrawn_out => before is some(from)
       and after is some(to)
       and serves
-      and scope.has_team(from, day)
+      and scope.has_team(from, eve)
       and not scope.has_team(to, day)
+      and is_across_edge(scope, from, to, eve, day) == (flow == :transfer_out)
   }
+}
+
+pub proof fn only_neighbors_are_redrawn(
+  scope: Scope,
+  person: Person,
+  from: Team,
+  to: Team,
+  eve: Day,
+  day: Day,
+) {
+  require day == eve + 1 and person.team_on(eve) == from and person.team_on(day) == to
+  claim scope.history.keeps_together(from, to, eve, day)
+    or not (happens(:redrawn_in, scope, person, eve, day)
+      or happens(:redrawn_out, scope, person, eve, day))
+
+  teams_are_redrawn_together(scope.history, scope.group, from, to, eve, day)
 }
 
 // Whether a crossing really happened to this person on its day, and names the right teams.
 pub spec fn is_true_of(crossing: Crossing, scope: Scope, person: Person) -> Bool {
   eve = Day.of(crossing.day - 1) else return false
   (before, after) = (person.team_on(eve), person.team_on(crossing.day))
-  stays_put = crossing.flow is :redrawn_in | :redrawn_out | :aged_in | :aged_out
+  stays_put = crossing.flow is :aged_in | :aged_out
   crossing.person_id == person.id
     and happens(crossing.flow, scope, person, eve, crossing.day)
     and crossing.from == before
@@ -114,20 +131,20 @@ pub fn crossings_on(scope: Scope, person: Person, day: Day) -> List<Crossing> {
     }
     (some(from), some(to)) => {
       was_inside = scope.has_team(from, eve)
-      is_drawn_inside = scope.has_team(from, day)
-      ends_inside = scope.has_team(to, day)
+      is_inside = scope.has_team(to, day)
       if was_inside and served != serves {
         flow: Flow = if serves { :aged_in } else { :aged_out }
         found.push(Crossing { person_id, day, flow, from, to: from })
       }
 
-      if serves and was_inside != is_drawn_inside {
-        flow: Flow = if is_drawn_inside { :redrawn_in } else { :redrawn_out }
-        found.push(Crossing { person_id, day, flow, from, to: from })
-      }
+      if serves and was_inside != is_inside {
+        flow: Flow = match (is_across_edge(scope, from, to, eve, day), is_inside) {
+          (true, true) => :transfer_in
+          (true, false) => :transfer_out
+          (false, true) => :redrawn_in
+          (false, false) => :redrawn_out
+        }
 
-      if serves and is_drawn_inside != ends_inside {
-        flow: Flow = if ends_inside { :transfer_in } else { :transfer_out }
         found.push(Crossing { person_id, day, flow, from, to })
       }
     }

@@ -1,7 +1,7 @@
 // How a group's figures are made up of those of the groups that share out its teams.
 import ./calendar { Day }
 import ./chart { shares_out }
-import ./crossing { Flow, happens }
+import ./crossing { Flow, happens, only_neighbors_are_redrawn }
 import ./ledger { total_times }
 import ./person { Person }
 import ./scope { Scope }
@@ -144,6 +144,7 @@ proof fn one_day_is_even(
   eve: Day,
   day: Day,
 ) {
+  require day == eve + 1
   require shares_out(scope.history.chart_on(eve), scope.group, parts)
   require shares_out(scope.history.chart_on(day), scope.group, parts)
   claim is_even(flow, scope, parts, person, eve, day)
@@ -160,6 +161,8 @@ spec fn parts_with(team: Team, scope: Scope, parts: [Group], day: Day) -> Int {
 }
 
 proof fn transfers_cancel(scope: Scope, parts: [Group], person: Person, eve: Day, day: Day) {
+  require day == eve + 1
+  require shares_out(scope.history.chart_on(eve), scope.group, parts)
   require shares_out(scope.history.chart_on(day), scope.group, parts)
   claim excess_on(:transfer_in, scope, parts, person, eve, day)
     == excess_on(:transfer_out, scope, parts, person, eve, day)
@@ -167,26 +170,43 @@ proof fn transfers_cancel(scope: Scope, parts: [Group], person: Person, eve: Day
   if person.team_on(eve) is some(from)
       and person.team_on(day) is some(to)
       and scope.has_service(person, day) {
-    prove parts_with(from, scope, parts, day)
+    prove parts_with(from, scope, parts, eve)
         + pooled_on(:transfer_in, scope, parts, person, eve, day)
+        + pooled_on(:redrawn_in, scope, parts, person, eve, day)
       == parts_with(to, scope, parts, day)
         + pooled_on(:transfer_out, scope, parts, person, eve, day)
+        + pooled_on(:redrawn_out, scope, parts, person, eve, day)
+    redrawings_cancel(scope, parts, person, eve, day)
   }
 }
 
 proof fn redrawings_cancel(scope: Scope, parts: [Group], person: Person, eve: Day, day: Day) {
+  require day == eve + 1
   require shares_out(scope.history.chart_on(eve), scope.group, parts)
   require shares_out(scope.history.chart_on(day), scope.group, parts)
   claim excess_on(:redrawn_in, scope, parts, person, eve, day)
     == excess_on(:redrawn_out, scope, parts, person, eve, day)
 
-  if person.team_on(eve) is some(team)
-      and person.team_on(day) is not none
+  if person.team_on(eve) is some(from)
+      and person.team_on(day) is some(to)
       and scope.has_service(person, day) {
-    prove parts_with(team, scope, parts, eve)
-        + pooled_on(:redrawn_in, scope, parts, person, eve, day)
-      == parts_with(team, scope, parts, day)
-        + pooled_on(:redrawn_out, scope, parts, person, eve, day)
+    if scope.history.keeps_together(from, to, eve, day) {
+      prove parts_with(from, scope, parts, eve)
+          + pooled_on(:redrawn_in, scope, parts, person, eve, day)
+        == parts_with(from, scope, parts, day)
+          + pooled_on(:redrawn_out, scope, parts, person, eve, day)
+    } else {
+      prove every group: Group {
+        not happens(:redrawn_in, Scope { ..scope, group }, person, eve, day)
+          and not happens(:redrawn_out, Scope { ..scope, group }, person, eve, day)
+      } by {
+        only_neighbors_are_redrawn(Scope { ..scope, group }, person, from, to, eve, day)
+      }
+
+      only_neighbors_are_redrawn(scope, person, from, to, eve, day)
+      prove pooled_on(:redrawn_in, scope, parts, person, eve, day) == 0
+      prove pooled_on(:redrawn_out, scope, parts, person, eve, day) == 0
+    }
   }
 }
 

@@ -111,6 +111,33 @@ pub fn History.redraws(self, index: Int, group: Group) -> Bool {
   before.teams_in(group) != after.teams_in(group)
 }
 
+// Whether the two teams share a department on both days.
+pub spec fn History.keeps_together(self, one: Team, other: Team, eve: Day, day: Day) -> Bool {
+  @chart_on(eve).department_of(one) == @chart_on(eve).department_of(other)
+    and @chart_on(day).department_of(one) == @chart_on(day).department_of(other)
+}
+
+// A day has at most one reorganization, which takes teams from one department to one place.
+pub proof fn teams_are_redrawn_together(
+  history: History,
+  group: Group,
+  one: Team,
+  other: Team,
+  eve: Day,
+  day: Day,
+) {
+  require day == eve + 1
+  claim if history.chart_on(eve).contains(group, one) != history.chart_on(day).contains(group, one)
+      and history.chart_on(eve).contains(group, other)
+        != history.chart_on(day).contains(group, other) {
+    history.keeps_together(one, other, eve, day)
+  }
+
+  made = history.made_by(eve)
+  prove made <= history.made_by(day) <= made + 1
+  if made < history.made_by(day) { prove follows(history.reorgs[made], history.chart_on(eve)) }
+}
+
 // Returns the history as if the first `count` reorganizations had always been in force.
 pub fn History.backdated(self, count: Size) -> History {
   require count <= @reorgs.size

@@ -194,13 +194,13 @@ pub fn crossings(scope: Scope, people: [Person], period: Period) -> List<Crossin
   found
 }
 
-// Whether the person changes teams on this day, and the scope has both of them.
+// Whether the person changes teams on this day, and is in the group both before and after.
 pub spec fn moves_within(scope: Scope, person: Person, eve: Day, day: Day) -> Bool {
   person.team_on(eve) is some(from)
     and person.team_on(day) is some(to)
     and from != to
     and scope.has_service(person, day)
-    and scope.has_team(from, day)
+    and scope.has_team(from, eve)
     and scope.has_team(to, day)
 }
 
@@ -231,7 +231,7 @@ fn begins_inside(scope: Scope, person: Person, day: Day) -> Bool {
   scope.counts(person, day)
     and person.hired() < day
     and person.team_on(day - 1) is some(from)
-    and scope.has_team(from, day)
+    and scope.has_team(from, day - 1)
 }
 
 proof fn each_move_begins_a_stint(scope: Scope, person: Person, eve: Day, last: Day) {

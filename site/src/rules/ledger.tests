@@ -1,6 +1,6 @@
 import ./service { Service }
 import ./small_company
-import ./units { Group }
+import ./units { Group, Team }
 
 fn scope_of(group: Group) -> Scope { Scope { history: small_company.history(), group } }
 
@@ -34,14 +34,26 @@ test "people age into and out of a length of service" {
   expect story(scope) == ["Ben aged_in 20", "Ben departure 41", "Cam aged_out 83"]
 }
 
-test "on the day of a reorganization, an exit comes before it and a move after it" {
-  var eve = Person.hire(0, "Eve", :live_chat, 0), fay = Person.hire(1, "Fay", :live_chat, 0)
-  expect eve.leave(:resigned, 50) and fay.move_to(:repairs, 50)
-  people = [eve, fay, Person.hire(2, "Gus", :live_chat, 50)]
-  expect story_of(people, scope_of(:division(:customers)))
-    == ["Eve departure 50", "Fay redrawn_out 50", "Fay transfer_in 50"]
-  expect story_of(people, scope_of(:division(:commercial)))
-    == ["Fay redrawn_in 50", "Fay transfer_out 50", "Gus hire 50"]
+test "on the day of a reorganization, people go straight from the old chart to the new" {
+  var people = List<Person>()
+  for id, name in ["Eve", "Fay", "Gus", "Hal", "Ivy"] {
+    people.push(Person.hire(id, name, :live_chat, 0))
+  }
+
+  people.push(Person.hire(5, "Jo", :live_chat, 50))
+
+  // Fay stays in Customers, Gus stays in Support, Hal goes to Technology and Ivy to Sales.
+  expect people[0].leave(:resigned, 50)
+  for at, team in [Team.repairs, :call_center, :web, :retail] {
+    expect people[at + 1].move_to(team, 50)
+  }
+
+  (customers, commercial) = (scope_of(:division(:customers)), scope_of(:division(:commercial)))
+  expect story_of(people, customers)
+    == ["Eve departure 50", "Gus redrawn_out 50", "Hal transfer_out 50", "Ivy transfer_out 50"]
+  expect story_of(people, commercial) == ["Gus redrawn_in 50", "Ivy transfer_in 50", "Jo hire 50"]
+  expect [customers, commercial].map(it => moves_inside(it, people, Period { eve: 0, last: 100 }))
+    == [1, 0]
 }
 
 test "the moves that stay inside a group are counted apart" {

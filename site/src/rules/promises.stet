@@ -2,7 +2,7 @@
 // balance is claimed on its type.
 import ./calendar { Day }
 import ./chart { Chart, each_level_has, shares_out }
-import ./crossing { Flow, happens }
+import ./crossing { Flow, happens, only_neighbors_are_redrawn }
 import ./group_sums { counterpart, flows_add_up, headcounts_add_up, pooled }
 import ./history { History }
 import ./ledger { moves_within, times, total_times }
@@ -93,17 +93,36 @@ pub proof fn a_transfer_out_is_a_transfer_in(
   eve: Day,
   day: Day,
 ) {
-  require person.team_on(eve) == from and person.team_on(day) == to
+  require day == eve + 1 and person.team_on(eve) == from and person.team_on(day) == to
 
-  spec left = scope.history.chart_on(day).department_of(from)
+  spec left = scope.history.chart_on(eve).department_of(from)
   spec joined = scope.history.chart_on(day).department_of(to)
-  spec crosses = left != joined and scope.has_service(person, day)
+  spec crosses = left != joined
+    and not scope.history.keeps_together(from, to, eve, day)
+    and scope.has_service(person, day)
   claim every it: Department {
     happens(:transfer_out, Scope { ..scope, group: :department(it) }, person, eve, day)
         == (crosses and it == left)
       and happens(:transfer_in, Scope { ..scope, group: :department(it) }, person, eve, day)
         == (crosses and it == joined)
   }
+
+  only_neighbors_are_redrawn(
+    Scope { ..scope, group: :department(left) },
+    person,
+    from,
+    to,
+    eve,
+    day,
+  )
+  only_neighbors_are_redrawn(
+    Scope { ..scope, group: :department(joined) },
+    person,
+    from,
+    to,
+    eve,
+    day,
+  )
 }
 
 spec fn is_on_the_list(scope: Scope, person: Person, day: Day) -> Bool {
@@ -212,15 +231,25 @@ pub proof fn only_redrawing_makes_a_difference(
 }
 
 // A move that touches the group is a transfer in, a transfer out or a move inside, and only one.
-pub proof fn no_move_is_lost_or_counted_twice(scope: Scope, person: Person, eve: Day, day: Day) {
-  spec touches = person.team_on(eve) is some(from)
-    and person.team_on(day) is some(to)
-    and from != to
-    and (scope.has_team(from, day) or scope.has_team(to, day))
+// The exception is a move between two teams that are both redrawn across the edge on that very day.
+pub proof fn no_move_is_lost_or_counted_twice(
+  scope: Scope,
+  person: Person,
+  from: Team,
+  to: Team,
+  eve: Day,
+  day: Day,
+) {
+  require person.team_on(eve) == from and person.team_on(day) == to and from != to
+
+  spec touches =
+    (scope.has_team(from, eve) or scope.has_team(to, day)) and scope.has_service(person, day)
+  spec is_carried = scope.has_team(from, day) == scope.has_team(to, day)
+    and every team in [from, to] { scope.has_team(team, eve) != scope.has_team(team, day) }
   claim Int(happens(:transfer_in, scope, person, eve, day))
       + Int(happens(:transfer_out, scope, person, eve, day))
       + Int(moves_within(scope, person, eve, day))
-    == Int(touches and scope.has_service(person, day))
+    == Int(touches and not is_carried)
 }
 
 // So the page can leave these two lines out, and what it shows still balances.

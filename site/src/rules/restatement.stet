@@ -2,7 +2,7 @@
 // one reorganization at a time.
 import ./bridge { Bridge, is_bridge_of }
 import ./calendar { Day, Period }
-import ./crossing { Flow }
+import ./crossing { Flow, happens }
 import ./ledger { total_times }
 import ./person { Person }
 import ./scope { Scope, days_worked }
@@ -72,5 +72,24 @@ proof fn same_teams_same_figures(one: Scope, other: Scope, people: [Person], eve
     same_teams_same_figures(one, other, people, eve, last - 1)
     the_last_day_adds(one, people, eve, last)
     the_last_day_adds(other, people, eve, last)
+    prove every flow: Flow {
+      people.count(it => happens(flow, one, it, last - 1, last))
+        == people.count(it => happens(flow, other, it, last - 1, last))
+    } by {
+      same_teams_same_day(flow, one, other, people, last - 1, last)
+    }
   }
+}
+
+proof fn same_teams_same_day(
+  flow: Flow,
+  one: Scope,
+  other: Scope,
+  people: [Person],
+  eve: Day,
+  day: Day,
+) {
+  require eve <= day and have_same_teams(one, other, eve, day)
+  claim people.count(it => happens(flow, one, it, eve, day))
+    == people.count(it => happens(flow, other, it, eve, day))
 }

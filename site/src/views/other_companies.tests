@@ -183,9 +183,7 @@ fn expect_reorganizations(tab: BrowserTab, company: Company) {
     moved =
       seats_on(company, then, reorg.day).filter(seat => not before.has(seat)).map(it => it.team)
     redrawn = company.people.count(person => {
-      team_of(person, reorg.day - 1) is some(team)
-        and moved.has(team)
-        and team_of(person, reorg.day) is not none
+      [reorg.day - 1, reorg.day].all(on => team_of(person, on) is some(team) and moved.has(team))
     })
 
     date = spoken("{time.Date.from_day_number(reorg.day)}")

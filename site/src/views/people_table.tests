@@ -47,7 +47,8 @@ fn lines_about(name: Str, address: Str) -> List<Text> {
   tab = open_tab(address)
   tab.click(role(:tab, "Joiners and leavers"))
   tab.click("Download CSV")
-  tab.downloads()[0].text().lines().filter_map(line => Text(try line.cut_text(",{name},").1))
+  latest = tab.downloads().last() else panic("nothing was downloaded")
+  latest.text().lines().filter_map(line => Text(try line.cut_text(",{name},").1))
 }
 
 test "someone who moves inside Sales on the day that it splits neither joins nor leaves" {

@@ -8,7 +8,7 @@ table Figure | label: Str          | meaning: Str {
   apparent   | "Apparent turnover" | "What you’d get by mistaking transfers out and redrawing for departures."
   departures | "Departures"        | "People who left the company from this group."
   transfers  | "Transfers"         | "People who changed jobs across the edge of this group."
-  redrawn    | "Redrawn"           | "People who kept their jobs while the edge of this group moved past them."
+  redrawn    | "Redrawn"           | "People who came or went only because the edge of this group moved past them."
 }
 
 fn Figure.written(self, bridge: Bridge) -> Text {
