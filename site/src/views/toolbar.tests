@@ -40,3 +40,11 @@ test "another company starts from the top, and Back returns to the first" {
   tab.back()
   expect tab.texts(css("#summary .figure")) == before
 }
+
+// Logistics has moved from Operations to Customers by the time that Sourcing splits from it.
+test "a department that has yet to open is under the division where it will" {
+  tab = open_tab("/?company=2&group=Customers&months=0-59")
+  tab.click(css("#details button", text: "Sourcing"))
+  expect tab.texts(css(".toolbar nav button")) == ["Company", "Customers", "Sourcing"]
+  expect tab.name_of(css(".hub")) == "Up to Customers"
+}
