@@ -59,6 +59,7 @@ pub live parts = finding.parts(@shown_scope, @people, @period)
 pub var is_picturing_end = false
 pub live pictured_day = if @is_picturing_end { @period.last } else { @period.eve }
 pub live pictured_chart = @shown_scope.history.chart_on(@pictured_day)
+pub live trail_chart = @shown_scope.history.chart_placing(@group, @pictured_day)
 
 pub fn basis_label(is_today: Bool) -> Text {
   if is_today { "Today’s chart" } else { "As it was" }

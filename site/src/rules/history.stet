@@ -76,6 +76,19 @@ pub fn History.ever_has(self, group: Group) -> Bool {
   @first.has(group) or @reorgs.any(reorg => reorg.chart.has(group))
 }
 
+// Returns the chart from which to read the groups above this one.
+pub fn History.chart_placing(self, group: Group, day: Day) -> read Chart {
+  claim if @chart_on(day).has(group) { result == @chart_on(day) }
+
+  // So a group is only ever shown in a place that it has really had.
+  claim any count in 0..=@reorgs.size { result == @chart_after(count) }
+  claim every count in 0..=@reorgs.size {
+    if @chart_after(count).has(group) { result.has(group) }
+  }
+
+  @chart_on(day)
+}
+
 // Returns the groups that were directly under this one on the period's eve, or on any day of it.
 pub fn History.children_during(self, group: Group, period: Period) -> List<Group> {
   claim every day in period.eve..=period.last {

@@ -115,7 +115,7 @@ view Rings(wedges: List<Wedge>, chart: Chart, other_chart: Chart) {
     </svg>
     named = @hovered else state.group
     if wedges.first_where(wedge => wedge.group == named) is some(wedge) {
-      <Hub wedge={wedge} parent={chart.parent(state.group)}/>
+      <Hub wedge={wedge} parent={state.trail_chart.parent(state.group)}/>
     }
   </div>
 }

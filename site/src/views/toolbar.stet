@@ -10,7 +10,7 @@ pub view Toolbar() {
   <div class="toolbar" tabindex="-1">
     <Finder/>
     <nav aria-label="Selected group">
-      for group in state.pictured_chart.path_to(state.group) key group.label() {
+      for group in state.trail_chart.path_to(state.group) key group.label() {
         if group != :company { <Icon name={icons.chevron_right}/> }
         <button
           class="ghost small"
