@@ -76,7 +76,8 @@ pub fn History.ever_has(self, group: Group) -> Bool {
   @first.has(group) or @reorgs.any(reorg => reorg.chart.has(group))
 }
 
-// Returns the chart from which to read the groups above this one.
+// Returns the chart from which to read the groups above this one. For a department that isn't open
+// on the day, that's the one on which it opens, or else its last.
 pub fn History.chart_placing(self, group: Group, day: Day) -> read Chart {
   claim if @chart_on(day).has(group) { result == @chart_on(day) }
 
@@ -86,7 +87,16 @@ pub fn History.chart_placing(self, group: Group, day: Day) -> read Chart {
     if @chart_after(count).has(group) { result.has(group) }
   }
 
-  @chart_on(day)
+  made = @made_by(day)
+  for later in made..=@reorgs.size {
+    if @chart_after(later).has(group) { return @chart_after(later) }
+  }
+
+  for earlier in reverse 0..made {
+    if @chart_after(earlier).has(group) { return @chart_after(earlier) }
+  }
+
+  @chart_after(made)
 }
 
 // Returns the groups that were directly under this one on the period's eve, or on any day of it.
