@@ -121,3 +121,9 @@ test "the switch swaps the lines, and the shading lies between them" {
   backward = then.words().list().map(word => Text(word)).reversed().join(" ")
   expect tab.attribute(css("polygon.gap"), "points") == "{today} {backward}"
 }
+
+// Four people on today's chart become three on the day of the split, as one of them leaves.
+test "a departure on the day of a split isn't shaded as redrawing" {
+  tab = open_tab("/?group=Enterprise&service=1-1")
+  for line in ["shown", "other"] { expect points(tab, line).contains(" 31,62.50 32,62.50 ") }
+}
