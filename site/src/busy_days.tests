@@ -4,6 +4,7 @@ import random { Rng }
 import ./figures/bridge_rows
 import ./figures/career
 import ./figures/finding
+import ./figures/monthly
 import ./figures/people_rows
 import ./figures/reorg_rows
 import ./figures/sunburst
@@ -122,6 +123,37 @@ test "the sunburst's wedges agree with the roll call" (asked: Case) {
     expect wedge.count == expected
     expect ((wedge.end - wedge.start) * F64(everyone)).is_near(F64(expected), 0.001)
   }
+}
+
+// The two points between which a line crosses this month.
+fn stretch(line: [Text], month: Int) -> List<Text> {
+  end = line.find_where(point => point.starts_with("{month + 1},")) else panic("it stops short")
+  line[end - 1..=end].list()
+}
+
+test "the timeline has no amber in a month when both charts give a group the same teams" (
+  seed: u32,
+) {
+  company = busy_company(seed)
+  group = groups[seed % groups.size]
+  scope = Scope { history: copy company.history, group }
+  then = monthly.by_month(scope, company.people)
+  today = monthly.by_month(Scope { history: company.history.restated(), group }, company.people)
+  axis = monthly.axis_for(then + today)
+  lines = [then, today].map(months => monthly.line(months, axis))
+  for month in 5..=15 {
+    differs = company.history.reorgs.any(reorg => {
+      reorg.day > first_day_of(month)
+        and teams_on(company, group, reorg.day) != teams_on(company, group, reorg.day - 1)
+    })
+
+    if not differs { expect stretch(lines[0], month) == stretch(lines[1], month) }
+  }
+}
+
+fn teams_on(company: Company, group: Group, day: Int) -> List<Team> {
+  seats = seats_on(company, Question { group: "Company" }, day)
+  seats.filter(seat => seat.path().has(group.label())).map(seat => seat.team)
 }
 
 test "a career counts just the events that the roll call lists, in the same order" (seed: u32) {
