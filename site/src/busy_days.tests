@@ -140,7 +140,7 @@ test "the timeline has no amber in a month when both charts give a group the sam
   then = monthly.by_month(scope, company.people)
   today = monthly.by_month(Scope { history: company.history.restated(), group }, company.people)
   axis = monthly.axis_for(then + today)
-  lines = [then, today].map(months => monthly.line(months, axis))
+  lines = [then, today].map(months => monthly.line(months, monthly.redrawn_months(scope), axis))
   for month in 5..=15 {
     differs = company.history.reorgs.any(reorg => {
       reorg.day > first_day_of(month)

@@ -74,14 +74,26 @@ pub fn axis_for(months: [Month]) -> Axis {
   Axis.fitting(months.map(it => F64(max(it.first_day, max(it.start, it.end)))))
 }
 
+// Returns the months in which a reorganization took a team into the group, or out of it.
+pub fn redrawn_months(scope: Scope) -> List<Int> {
+  var found = List<Int>()
+  for index, reorg in scope.history.reorgs {
+    if scope.history.redraws(index, scope.group) { found.push(calendar.month_of(reorg.day)) }
+  }
+
+  found
+}
+
 // Returns the points of a headcount line, a month to each unit across and 100 units high.
-// Reorganizations take effect on the first of a month, so the line jumps there.
-pub fn line(months: [Month], axis: Axis) -> List<Text> {
+// Reorganizations take effect on the first of a month, so the line jumps there. Both charts' lines
+// need the same jumps, or that day's hires and exits would open a gap between them.
+pub fn line(months: [Month], jumps: [Int], axis: Axis) -> List<Text> {
   var points = List<Text>()
   for index, month in months {
     if index == 0 { points.push(point(0, month.start, axis)) }
-    redrawn = month.count(:redrawn_in) - month.count(:redrawn_out)
-    if redrawn != 0 { points.push(point(index, month.first_day, axis)) }
+    if jumps.has(index) and month.first_day != month.start {
+      points.push(point(index, month.first_day, axis))
+    }
 
     points.push(point(index + 1, month.end, axis))
   }

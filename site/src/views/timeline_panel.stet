@@ -8,8 +8,9 @@ pub view TimelinePanel() {
   var pointed: Int? = none
   live read_out = @pointed else state.months.last
   live axis = monthly.axis_for(state.shown_months + state.other_months)
-  live shown = monthly.line(state.shown_months, @axis)
-  live other = monthly.line(state.other_months, @axis)
+  live jumps = monthly.redrawn_months(state.scope_then)
+  live shown = monthly.line(state.shown_months, @jumps, @axis)
+  live other = monthly.line(state.other_months, @jumps, @axis)
 
   <section class="panel" id="timeline">
     <header>
