@@ -73,3 +73,14 @@ test "a redrawn team wears the color of its division on the other chart" {
   tab.click("Restate on today’s chart")
   expect color_of(tab, "Support") == commercial and color_of(tab, "Live chat") == customers
 }
+
+test "the hub stops naming a wedge that has gone from under the pointer" {
+  tab = open_tab("/")
+  tab.set_reduced_motion(true)
+  tab.point_at(css(".rings > svg"), 20.0, -140.0)
+  expect tab.texts(css(".hub span")) == ["Software"]
+  tab.type("Find a group", "Enterprise")
+  tab.press("enter")
+  tab.hover(css("h1"))
+  expect tab.texts(css(".hub")) == ["0 Enterprise"]
+}
