@@ -17,3 +17,21 @@ test "clicking about at random breaks nothing" {
   set_time_limit(120s)
   open_tab(each("/", "/?group=Brand&chart=today&months=59-59&service=6-6")).run_random_steps(40)
 }
+
+test "once the pointer has left a chart, it reads as it would after a reload" {
+  set_time_limit(120s)
+  tab = open_tab("/?group=Enterprise&months=0-2")
+  tab.set_reduced_motion(each(false, true))
+  expected = tab.texts(css(".charts"))
+  for chart in [".rings > svg", "#timeline .brush", "#service .brush", "#leavers .bars"] {
+    tab.click("Up to Commercial")
+    tab.click("Show all months")
+    wait(1s)
+    tab.point_at(css(chart), 100.0, 60.0)
+    tab.back()
+    tab.back()
+    wait(1s)
+    tab.hover(css("h1"))
+    expect tab.texts(css(".charts")) == expected
+  }
+}
