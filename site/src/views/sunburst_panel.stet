@@ -76,6 +76,9 @@ view Rings(wedges: List<Wedge>, chart: Chart, other_chart: Chart) {
     }
 
     @drawn = wedges
+
+    // A wedge that has gone never hears the pointer leave.
+    if not wedges.any(wedge => wedge.group == @hovered and wedge.is_visible()) { @hovered = none }
   }
 
   fn choose(group: Group) {
