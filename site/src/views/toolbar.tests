@@ -48,3 +48,16 @@ test "a department that has yet to open is under the division where it will" {
   expect tab.texts(css(".toolbar nav button")) == ["Company", "Customers", "Sourcing"]
   expect tab.name_of(css(".hub")) == "Up to Customers"
 }
+
+test "tabbing back up to the sunburst's buttons doesn't leave them under the toolbar" {
+  tab = open_tab("/?group=Customers")
+  tab.resize(1280, 600)
+  tab.focus("Groups inside")
+  for _ in 0..40 {
+    if tab.is_focused("At end") { break }
+    tab.press("shift+tab")
+  }
+
+  expect tab.is_focused("At end")
+  expect not tab.bounding_box("At end").overlaps(tab.bounding_box(css(".toolbar")))
+}
