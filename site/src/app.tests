@@ -35,3 +35,15 @@ test "once the pointer has left a chart, it reads as it would after a reload" {
     expect tab.texts(css(".charts")) == expected
   }
 }
+
+test "the toolbar never hides what has the focus" {
+  set_time_limit(120s)
+  tab = open_tab("/?group=Customers")
+  tab.resize(each(360, 800, 1280), 600)
+  tab.focus(css("#details tbody tr:last-child button"))
+  while not tab.is_focused("See the causes") {
+    tab.press("shift+tab")
+    (focused, toolbar) = (tab.bounding_box(css(":focus")), tab.bounding_box(css(".toolbar")))
+    expect focused.y + focused.height / 2.0 > toolbar.y + toolbar.height
+  }
+}
