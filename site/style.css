@@ -34,6 +34,9 @@ main {
 
 main.restated { --basis: var(--primary-text); --other-basis: light-dark(#37414f, #c5ccd6); }
 
+/* A control that gets the focus is scrolled clear of the toolbar, which is tallest on a phone. */
+:where(main > :not(.toolbar) *) { scroll-margin-top: 11.5rem; }
+
 .flow-hire { --fill: var(--hire); }
 .flow-departure { --fill: var(--departure); }
 .flow-transfer_in, .flow-transfer_out { --fill: var(--transfer); }
