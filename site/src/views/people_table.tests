@@ -1,4 +1,4 @@
-import test_tabs { css, open_tab, role }
+import test_tabs { css, open_tab, role, wait }
 import ../invent/company { invent }
 import ../roll_call { Question, tally }
 
@@ -61,4 +61,18 @@ test "someone who leaves Brand on the day that it merges is its transfer, and no
   expect lines_about("Dalia Lopez", "/?company=2&months=31-31&group=Brand")
     == ["2024-08-01,Transfers out,Commercial › Brand › Studio,Corporate › Legal › Contracts,0.6"]
   expect lines_about("Dalia Lopez", "/?company=2&months=31-31&group=Marketing").is_empty()
+}
+
+test "searching for what any cell says finds its row" {
+  set_time_limit(120s)
+  tab = open_tab("/?group=Sales")
+  tab.click(css("#bridge .flow-hire button"))
+  first = css("#details tbody tr:first-child > *")
+  cells = tab.texts(first)
+  expect cells.last() == "0.0"
+  for cell in cells {
+    tab.type(css("#details input[type=search]"), cell)
+    wait(1s)
+    expect tab.texts(first) == cells
+  }
 }
