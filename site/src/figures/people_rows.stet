@@ -10,6 +10,8 @@ import ../rules/person { Person, are_numbered }
 import ../rules/scope { Scope }
 import ../rules/units { Team }
 
+pub type Years = Decimal(1)
+
 pub data Row {
   person_id: Int,
   name: Text,
@@ -17,7 +19,7 @@ pub data Row {
   flow: Flow,
   from: Text,
   to: Text,
-  years: F64,
+  years: Years,
 }
 
 pub Row is fields.Fields
@@ -46,6 +48,7 @@ fn row(crossing: Crossing, person: Person, history: History) -> Row {
 
   // Service grows before the chart is redrawn, if both fall on one day.
   to_day = if crossing.flow is :aged_in | :aged_out { eve } else { day }
+  years = F64(day - person.hired()) / calendar.days_in_year
   Row {
     person_id: person.id,
     name: person.name,
@@ -53,7 +56,7 @@ fn row(crossing: Crossing, person: Person, history: History) -> Row {
     flow: crossing.flow,
     from: crossing.from.map(team => place(history, team, eve)) else "New hire",
     to: crossing.to.map(team => place(history, team, to_day)) else exit_label(person),
-    years: (F64(day - person.hired()) / calendar.days_in_year).round_to(1),
+    years: Years.from_float(years, :half_even) else panic("nobody serves for that long"),
   }
 }
 
@@ -74,7 +77,7 @@ pub fn as_csv(listed: [Row]) -> Text {
       it.flow.label,
       it.from,
       it.to,
-      it.years.to_fixed(1),
+      "{it.years}",
     ])
   }
 

@@ -49,7 +49,7 @@ pub view PeopleTable(edit query: Query) {
         "name" => <button class="link" on.click={@opened = row.person_id}>{row.name}</button>
         "date" => "{calendar.day_label(row.date.day_number())}"
         "flow" => <span><i class="swatch flow-{row.flow.name}"></i>{row.flow.label}</span>
-        "years" => "{row.years.to_fixed(1)}"
+        "years" => "{row.years}"
         else => "{@table.cell_text(row, field)}"
       }
     }
