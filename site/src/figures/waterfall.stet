@@ -36,7 +36,6 @@ pub fn steps(bridge: Bridge, flows: [Flow]) -> List<Step> {
   }
 
   proof sum_by_flow(bridge, flows)
-  prove bridge.start + Flow.all.sum(flow => flow.sign * bridge.count(flow)) == bridge.end
   prove if covers(flows, bridge) { level == bridge.end } by {
     sum_same(
       Flow.all,

@@ -138,8 +138,4 @@ pub proof fn there_is_one_bridge(
 ) {
   require is_bridge_of(one, scope, people, period) and is_bridge_of(other, scope, people, period)
   claim one == other
-
-  prove every at, flow in Flow.all {
-    one.counts[at] == one.count(flow) and other.counts[at] == other.count(flow)
-  }
 }
