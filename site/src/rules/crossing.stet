@@ -36,7 +36,7 @@ pub spec fn count_by(crossings: [Crossing], flow: Flow, day: Day) -> Int {
 
 // Whether the group's edge runs between these teams on either day's chart. If it doesn't, going
 // from one to the other can't be what took someone in or out.
-pub fn is_across_edge(scope: Scope, from: Team, to: Team, eve: Day, day: Day) -> Bool {
+spec fn is_across_edge(scope: Scope, from: Team, to: Team, eve: Day, day: Day) -> Bool {
   scope.has_team(from, eve) != scope.has_team(to, eve)
     or scope.has_team(from, day) != scope.has_team(to, day)
 }
@@ -71,6 +71,7 @@ pub spec fn happens(flow: Flow, scope: Scope, person: Person, eve: Day, day: Day
   }
 }
 
+// Someone who changes teams is only redrawn if the two share a department on both days.
 pub proof fn only_neighbors_are_redrawn(
   scope: Scope,
   person: Person,
@@ -138,11 +139,14 @@ pub fn crossings_on(scope: Scope, person: Person, day: Day) -> List<Crossing> {
       }
 
       if serves and was_inside != is_inside {
-        flow: Flow = match (is_across_edge(scope, from, to, eve, day), is_inside) {
-          (true, true) => :transfer_in
-          (true, false) => :transfer_out
-          (false, true) => :redrawn_in
-          (false, false) => :redrawn_out
+        // If both teams changed sides, the person would have crossed without moving.
+        is_redrawn =
+          scope.has_team(from, day) == is_inside and scope.has_team(to, eve) == was_inside
+        flow: Flow = match (is_redrawn, is_inside) {
+          (true, true) => :redrawn_in
+          (true, false) => :redrawn_out
+          (false, true) => :transfer_in
+          (false, false) => :transfer_out
         }
 
         found.push(Crossing { person_id, day, flow, from, to })
