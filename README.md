@@ -8,6 +8,17 @@ It's a web page with no server, written in Stet. Stet's pages are experimental, 
     stet test           # runs the tests (needs Chromium)
     stet prove          # proves the claims
 
+## Questions for the owner
+
+The brief doesn't settle these, and each could mislead an analyst. The examples are from the first company.
+
+- **Should a career follow the brushes?** It labels each step for the group, at any date and length of service, and has no step for aging. So with service of 6 months to 2 years, Freya Ortiz is listed as "Aged in" to Commercial, while her career says "Hires" and the bridge has no hires. It could mark only the steps that the bridge counts.
+- **Should a rate from very few person-days be shown?** They all are. For February and March 2023, Brand's apparent turnover is 1304.5%. Such rates could be marked, or withheld.
+- **Should names be unique?** Of 1,983 people, 597 share a name, and only the CSV has ids. So namesakes can look like one person in two departments. The list could show ids, or no name be used twice.
+- **Is oldest first the right order for the shares?** Support's move takes 7.2 points off Customers' turnover for 2023 and 2024, and would take 5.1 if it were backdated last. Each could be shown by itself, but the shares then wouldn't add up.
+- **Should bands of service begin on anniversaries?** They begin after a fixed number of days, such as 183, which can be two days off.
+- **Should a transfer be charged to the service of the day before, as an exit is?** Ida Ahmed moves on the day that she reaches a year, so she both ages into Contracts' "1–2y" band and transfers out of it, without ever being in its headcount. The other way, transfers wouldn't cancel within a band.
+
 ## Using it
 
 - **Drill in** by choosing a wedge of the sunburst, and go back up through its hub. "Find a group" also reaches departments that have closed.
@@ -31,7 +42,8 @@ Where the brief is silent, the page decides as follows.
 - Joiners and leavers are hires and departures, transfers, and people *redrawn* in or out by a reorganization. Service is measured on each day, so with a range of it selected, people also *age* in and out.
 - Headcount is taken at the close of a day. An exit is dated on the first day that the person isn't counted.
 - On one day, exits come first, and then service grows. Then each person goes straight from their team on the old chart to their team on the new one. If that takes them into or out of a group, it's a transfer when either chart has the group's edge between the two teams, and otherwise they're redrawn.
-- Turnover is departures per year over the average daily headcount. A year is 365.25 days, so a band of service can begin a day off the anniversary.
+- Turnover is departures per year over the average daily headcount. A year is 365.25 days.
+- The trail shows where a group sat on the sunburst's day. A department that isn't open then is shown where it opens, or where it closed.
 - Reorganizations are backdated from the oldest on. Where two affect the same figure, each one's share depends on that order, though their total doesn't.
 
 ## What's proved
@@ -44,6 +56,7 @@ These hold for any people, charts, group, dates and length of service, whenever 
 - A move or an exit is accepted exactly when the person hasn't left, and it's later than their hire and their last move. A move must also be to another team. Neither changes where the person was on an earlier day (person.stet).
 - A split, a merger or a new parent moves just the teams or the department that it names. A split changes no group but its two departments, and a merger leaves no team behind (chart.stet).
 - Each chart is the one before it with one change, and is in force from that change's day until the next one's (history.stet).
+- The trail is read from a chart that has the selected group, if any chart in the history being shown has it (history.stet).
 - Months are the calendar's, and bands of service have no gaps or overlaps (calendar.stet, service.stet).
 
 **The bridge**
@@ -73,18 +86,19 @@ These hold for any people, charts, group, dates and length of service, whenever 
 
 They end at whole numbers and records, before anything is turned into a rate, words or a shape. They don't cover state.stet or the views, which hand the selection from one proved function to the next.
 
-They take some definitions as given, so read these as part of the claims: `happens`, which says what each line of the bridge means; `Scope.counts` and the one-line tests that it calls; `Chart.allows`; and the tables of units and of bands.
+They take some definitions as given, so read these as part of the claims: `happens` and `is_across_edge`, which say what each line of the bridge means; `Scope.counts` and the one-line tests that it calls; `Chart.allows`; and the tables of units and of bands.
 
 ## What's only tested
 
 - The division that makes a rate, its rounding, and the differences between rates.
 - That a reorganization which did touch a group gets the right share of the difference.
 - The places, reasons and years of service in the lists, and the text of the CSV.
+- That "Groups inside" lists no group that doesn't belong there, and that the trail names the right groups from its chart.
 - The sunburst, which does its own counting, and the careers, the list of reorganizations and the headline.
 - The invented company, apart from the rules for its records and that its ids are in order.
 - All that's drawn, and that the controls pass the right selection to the rules.
 
-Most of these are compared with a slow daily roll call, which has its own calendar and draws its own charts (site/src/roll_call.tests). Page tests do that for six companies, by reading back figures, bars, tables and the download. busy_days.tests does it for small generated companies in which hires, moves, exits and reorganizations keep falling on the same day. Other page tests interrupt drags, go Back, resize the window and click at random.
+Most of these are compared with a slow daily roll call, which has its own calendar and draws its own charts (site/src/roll_call.tests). Page tests do that for six companies, by reading back figures, bars, tables and the download. busy_days.tests does it for small generated companies in which hires, moves, exits and reorganizations keep falling on the same day. Other page tests interrupt drags, go Back, resize the window, tab through the controls and click at random.
 
 ## What's checked as it runs
 
