@@ -8,17 +8,6 @@ It's a web page with no server, written in Stet. Stet's pages are experimental, 
     stet test           # runs the tests (needs Chromium)
     stet prove          # proves the claims
 
-## Questions for the owner
-
-The brief doesn't settle these, and each could mislead an analyst. The examples are from the first company.
-
-- **Should a career follow the brushes?** It labels each step for the group, at any date and length of service, and has no step for aging. So with service of 6 months to 2 years, Freya Ortiz is listed as "Aged in" to Commercial, while her career says "Hires" and the bridge has no hires. It could mark only the steps that the bridge counts.
-- **Should a rate from very few person-days be shown?** They all are. For February and March 2023, Brand's apparent turnover is 1304.5%. Such rates could be marked, or withheld.
-- **Should names be unique?** Of 1,983 people, 597 share a name, and only the CSV has ids. So namesakes can look like one person in two departments. The list could show ids, or no name be used twice.
-- **Is oldest first the right order for the shares?** Support's move takes 7.2 points off Customers' turnover for 2023 and 2024, and would take 5.1 if it were backdated last. Each could be shown by itself, but the shares then wouldn't add up.
-- **Should bands of service begin on anniversaries?** They begin after a fixed number of days, such as 183, which can be two days off.
-- **Should a transfer be charged to the service of the day before, as an exit is?** Ida Ahmed moves on the day that she reaches a year, so she both ages into Contracts' "1–2y" band and transfers out of it, without ever being in its headcount. The other way, transfers wouldn't cancel within a band.
-
 ## Using it
 
 - **Drill in** by choosing a wedge of the sunburst, and go back up through its hub. "Find a group" also reaches departments that have closed.
@@ -33,6 +22,8 @@ The company, group, brushes and switch are kept in the address, so a link shares
 1. Starting headcount plus joiners, minus leavers, equals ending headcount, for every group.
 2. A move is a transfer only when it crosses the edge of the selected group.
 3. Nobody belongs to two departments on the same day.
+4. The steps that a career counts are exactly that person's rows in the list of joiners and leavers, before any search or filter, with the same dates and lines of the bridge.
+5. A rate is marked exactly when its own base is small, wherever it's shown.
 
 Where the brief is silent, the page decides as follows.
 
@@ -40,11 +31,19 @@ Where the brief is silent, the page decides as follows.
 - A reorganization has to make sense on the chart of its day. A split takes only its source's teams, to a department that has none. A merger needs two open departments, and a new parent has to be new.
 - The records run from 2022 to 2026, and "today" is the end of 2026.
 - Joiners and leavers are hires and departures, transfers, and people *redrawn* in or out by a reorganization. Service is measured on each day, so with a range of it selected, people also *age* in and out.
+- Bands of service begin after a fixed number of days, such as 183, which can be two days off the anniversary.
 - Headcount is taken at the close of a day. An exit is dated on the first day that the person isn't counted.
 - On one day, exits come first, and then service grows. Then each person goes straight from their team on the old chart to their team on the new one. If that takes them into or out of a group, it's a transfer when either chart has the group's edge between the two teams, and otherwise they're redrawn.
+- A transfer is charged to the service of its own day. So someone can age into a band and transfer out of it on one day, without ever being in its headcount.
+- A career tells the whole story. A step names a line of the bridge only if the bridge on show counts it, and otherwise says "Not counted". Each aging that the bridge counts has a step of its own, before a move or a redrawing on the same day.
+- People can share a name. The list and the career show the id that's in the CSV, and the list's search finds it.
 - Turnover is departures per year over the average daily headcount. A year is 365.25 days.
+- A rate's base is small below ten person-years, that is, at 3,652 person-days or fewer. Such a rate is still shown, with a † that a line nearby explains, and still sorts by its number. A dash has no mark, and nor has a difference in points.
+- The headline says that a group reads the same on both charts when their two rows in the table of redrawing have the same figures. The company and a closed department have headlines of their own.
+- When the selected group has nobody on the sunburst's day, but has at the other end of the selected months, the sunburst says how many, and offers to show them.
 - The trail shows where a group sat on the sunburst's day. A department that isn't open then is shown where it opens, or where it closed.
-- Reorganizations are backdated from the oldest on. Where two affect the same figure, each one's share depends on that order, though their total doesn't.
+- Reorganizations are backdated oldest first, and the table of redrawing says so. Where two affect the same figure, each one's share depends on that order, though their total doesn't.
+- Both tables of bridges show all their columns in a window that's 1024 pixels wide.
 
 ## What's proved
 
