@@ -156,18 +156,21 @@ fn teams_on(company: Company, group: Group, day: Int) -> List<Team> {
   seats.filter(seat => seat.path().has(group.label())).map(seat => seat.team)
 }
 
-test "a career counts just the events that the roll call lists, in the same order" (seed: u32) {
-  company = busy_company(seed)
-  group = groups[seed % groups.size]
-  told = company.people.flat_map(person => {
-    career.events(person, company.history, group).filter_map(event => {
-      flow = try event.flow
-      "{person.id},{person.name},{calendar.date_of(event.day)},{flow.label}"
+test "a career counts just the events that the roll call lists, in the same order" (asked: Case) {
+  company = busy_company(asked.seed)
+  group = groups[asked.seed % groups.size]
+  scope = asked.scope(company, group)
+  for months in [(5, 14), asked.question(group).months] {
+    told = company.people.flat_map(person => {
+      career.events(scope, person, calendar.months(months.0, months.1)).filter_map(event => {
+        flow = try event.flow
+        "{person.id},{person.name},{calendar.date_of(event.day)},{flow.label}"
+      })
     })
-  })
 
-  listed = listing(company, Question { group: group.label(), months: (5, 14) })
-  expect told == listed.map(line => line.split(',').list()[..4].join(","))
+    listed = listing(company, Question { ..asked.question(group), months })
+    expect told == listed.map(line => line.split(',').list()[..4].join(","))
+  }
 }
 
 fn place_on(company: Company, team: Team, day: Int) -> Text {
@@ -187,7 +190,7 @@ test "no list or career puts anyone where they weren't at the close of a day" (s
   }
 
   for person in company.people {
-    for event in career.events(person, company.history, scope.group) {
+    for event in career.events(scope, person, calendar.months(5, 14)) {
       team = team_of(person, event.day) else continue
       expect event.place == place_on(company, team, event.day)
     }
@@ -215,7 +218,8 @@ test "a career has a step each time that the person's place changes, and no othe
       }
     }
 
-    told = career.events(person, company.history, :company)
+    scope = Scope { history: copy company.history, group: :company }
+    told = career.events(scope, person, calendar.months(12, 12))
     expect told.map(event => (Int(event.day), event.place)) == expected
   }
 }

@@ -1,23 +1,29 @@
 // One person's story, and what each event in it counts as for a group.
-import ../rules/calendar { Day }
-import ../rules/crossing { Flow, crossings_on }
-import ../rules/history { History }
+import ../rules/calendar { Day, Period }
+import ../rules/crossing { Flow, crossings_on, happens }
 import ../rules/person { Person }
 import ../rules/scope { Scope }
-import ../rules/units { Group }
 import ./people_rows { exit_label, place }
 
 // `flow` is none if the event didn't take the person across the group's edge.
 pub data Event { day: Day, title: Text, place: Text, flow: Flow? }
 
-pub fn events(person: Person, history: History, group: Group) -> List<Event> {
-  scope = Scope { history, group }
+pub fn events(selected: Scope, person: Person, period: Period) -> List<Event> {
+  // Whatever the bridge counts of this person has one step, and no other step is counted.
+  claim every day: Day {
+    every flow: Flow {
+      result.count(it => it.day == day and it.flow == flow)
+        == Int(period.has(day) and happens(flow, selected, person, day - 1, day))
+    }
+  }
+
+  scope = Scope { history: copy selected.history, group: selected.group }
   var story = redrawings(person, scope)
   for index, stint in person.stints {
     story.push(Event {
       day: stint.from,
       title: if index == 0 { "Hired" } else { "Moved" },
-      place: place(history, stint.team, stint.from),
+      place: place(scope.history, stint.team, stint.from),
       flow: counted_as(scope, person, stint.from),
     })
   }

@@ -1,7 +1,8 @@
 import ../rules/small_company
 
 fn story(id: Int) -> List<Text> {
-  told = events(small_company.people()[id], small_company.history(), :department(:marketing))
+  scope = Scope { history: small_company.history(), group: :department(:marketing) }
+  told = events(scope, small_company.people()[id], Period { eve: 0, last: 100 })
   told.map(event => "{event.title}: {event.flow?.name else "-"}")
 }
 

@@ -5,7 +5,7 @@ import ../rules/person { Person }
 import ../state
 
 pub view CareerDialog(person: Person, on.close) {
-  live events = career.events(person, state.shown_scope.history, state.group)
+  live events = career.events(state.shown_scope, person, state.period)
 
   <dialog.Dialog aria-label={person.name} on.close={on.close()}>
     <h2>{person.name}</h2>
