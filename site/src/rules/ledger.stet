@@ -59,7 +59,7 @@ fn next_eventful_day(scope: Scope, person: Person, day: Day, limit: Day) -> Day 
   next
 }
 
-fn crossings_of(scope: Scope, person: Person, period: Period) -> List<Crossing> {
+pub fn crossings_of(scope: Scope, person: Person, period: Period) -> List<Crossing> {
   claim Int(scope.counts(person, period.eve)) + net(result)
     == Int(scope.counts(person, period.last))
   claim every flow: Flow {

@@ -2,15 +2,19 @@ import widgets/dialog
 import ../figures/career
 import ../rules/calendar
 import ../rules/person { Person }
+import ../rules/service
+import ../selection { months_label }
 import ../state
 
 pub view CareerDialog(person: Person, on.close) {
   live events = career.events(state.shown_scope, person, state.period)
+  live served = service.bands_label(state.bands.first, state.bands.last)
 
   <dialog.Dialog aria-label={person.name} on.close={on.close()}>
     <h2>{person.name}</h2>
     <p class="note">
-      "What each step counts as for {state.group.label()} ({state.shown_basis.lower_ascii()})."
+      "What each step counts as for {state.group.label()} ({state.shown_basis.lower_ascii()}), "
+      "in {months_label(state.months)}, with service of {@served}."
     </p>
     <ol>
       for index, step in @events key index {

@@ -26,4 +26,22 @@ test "a career counts the aging that the bridge does, and not a hire that it doe
     "28 Jun 2025: Not counted",
     "1 Dec 2025: Not counted",
   ]
+  expect tab.texts(css("dialog li b"))[..3]
+    == ["Hired", "Reached 6 months of service", "Reached 2 years of service"]
+  expect tab.texts(css("dialog .note")) == [
+    "What each step counts as for Commercial (as it was), in Jan 2023 – Dec 2024, with service of 6 months to 2 years.",
+  ]
+}
+
+test "with all months and any service, the hire counts and nobody ages" {
+  expect steps(open_career("Freya Ortiz", "/?group=Commercial&months=0-59"))
+    == ["2 Jul 2022: Hires", "28 Jun 2025: Not counted", "1 Dec 2025: Not counted"]
+}
+
+test "aging comes before a move on the same day" {
+  tab = open_career("Ida Ahmed", "/?group=Contracts&service=2-2")
+  expect steps(tab).filter(step => not step.ends_with("Not counted"))
+    == ["9 Dec 2023: Aged in", "9 Dec 2023: Transfers out"]
+  expect tab.texts(css("dialog li:has(.swatch) small"))
+    == ["Corporate › Legal › Contracts", "Corporate › Personnel › Payroll"]
 }
