@@ -32,3 +32,11 @@ test "a department that's new, or was never touched, says so" {
     .has_text(css("#headline"), "had nobody to count then")
   expect open_tab("/?group=Factory").has_text(css("#headline"), "reads the same on both charts")
 }
+
+test "a group reads the same when only its person-days differ" {
+  tab = open_tab("/?group=Corporate&service=3-3&months=17-17")
+  expect tab.texts(css("#headline"))
+    == ["Corporate reads the same on both charts for this selection."]
+  expect tab.count(css("#summary .other", text: "Same on both charts")) == 6
+  expect tab.texts(css("#restatement .reorg-number")) == ["5", "7"]
+}
