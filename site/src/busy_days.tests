@@ -238,7 +238,7 @@ test "a reorganization's row has the teams whose place changed, and their people
   }
 }
 
-test "the headline says that the charts read the same only if every figure does" (asked: Case) {
+test "the headline says that the charts read the same exactly when their rows do" (asked: Case) {
   company = busy_company(asked.seed)
   period = calendar.months(asked.first, asked.last)
   both = [false, true].map(is_restated => Case { ..asked, is_restated })
@@ -246,13 +246,12 @@ test "the headline says that the charts read the same only if every figure does"
     // A department that has closed has a headline of its own.
     if not company.history.today().has(group) { continue }
     bridges = both.map(it => Bridge(it.scope(company, group), company.people, period))
-    tallies = both.map(it => roll_call.Tally {
-      ..tally(company, it.question(group)),
-      first_day: 0,
-      moves_inside: 0,
+    rows = both.map(it => {
+      counted = tally(company, it.question(group))
+      (counted.table_row("Row"), counted.aged_in, counted.aged_out)
     })
 
     said = finding.about_group(group, company.history, bridges[0], bridges[1]).words
-    expect said.contains("reads the same") == (tallies[0] == tallies[1])
+    expect said.contains("reads the same") == (rows[0] == rows[1])
   }
 }
