@@ -67,6 +67,16 @@ pub fn row(label: Str, bridge: Bridge) -> Row {
   Row { ..counts, turnover: bridge.turnover(), apparent: bridge.apparent_turnover() }
 }
 
+// Whether two bridges' rows have the same figures. Their person-days may still differ, since those
+// only show through the rounded rates.
+pub fn read_the_same(one: Bridge, other: Bridge) -> Bool {
+  one.start == other.start
+    and one.end == other.end
+    and Flow.all.all(flow => one.count(flow) == other.count(flow))
+    and percent(one.turnover()) == percent(other.turnover())
+    and percent(one.apparent_turnover()) == percent(other.apparent_turnover())
+}
+
 spec fn is_gap(shown: Row, before: Bridge, after: Bridge) -> Bool {
   shown.start == after.start - before.start
     and shown.end == after.end - before.end

@@ -5,6 +5,7 @@ import ../rules/history { History }
 import ../rules/person { Person }
 import ../rules/scope { Scope }
 import ../rules/units { Group }
+import ./bridge_rows { read_the_same }
 import ./wording { percent }
 
 pub data Part { group: Group, bridge: Bridge }
@@ -48,7 +49,7 @@ pub fn about_group(group: Group, history: History, then: Bridge, today: Bridge) 
     }
   }
 
-  if then == today {
+  if read_the_same(then, today) {
     return Finding { words: "{name} reads the same on both charts for this selection." }
   }
 
