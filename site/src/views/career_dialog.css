@@ -1,3 +1,4 @@
+h2 span { margin-left: 0.3rem; font-size: 0.9rem; font-weight: 400; white-space: nowrap; }
 ol { margin: 0.75rem 0; padding: 0; list-style: none; }
 
 li {

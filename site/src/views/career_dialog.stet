@@ -11,7 +11,7 @@ pub view CareerDialog(person: Person, on.close) {
   live served = service.bands_label(state.bands.first, state.bands.last)
 
   <dialog.Dialog aria-label={person.name} on.close={on.close()}>
-    <h2>{person.name}</h2>
+    <h2>"{person.name} " <span class="muted">"Id {person.id}"</span></h2>
     <p class="note">
       "What each step counts as for {state.group.label()} ({state.shown_basis.lower_ascii()}), "
       "in {months_label(state.months)}, with service of {@served}."

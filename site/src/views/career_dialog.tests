@@ -19,6 +19,7 @@ fn steps(tab: BrowserTab) -> List<Text> {
 
 test "a career counts the aging that the bridge does, and not a hire that it doesn't" {
   tab = open_career("Freya Ortiz", "/?group=Commercial&service=1-2")
+  expect tab.texts(css("dialog h2")) == ["Freya Ortiz Id 1114"]
   expect steps(tab) == [
     "2 Jul 2022: Not counted",
     "1 Jan 2023: Aged in",
@@ -40,6 +41,7 @@ test "with all months and any service, the hire counts and nobody ages" {
 
 test "aging comes before a move on the same day" {
   tab = open_career("Ida Ahmed", "/?group=Contracts&service=2-2")
+  expect tab.texts(css("dialog h2")) == ["Ida Ahmed Id 1212"]
   expect steps(tab).filter(step => not step.ends_with("Not counted"))
     == ["9 Dec 2023: Aged in", "9 Dec 2023: Transfers out"]
   expect tab.texts(css("dialog li:has(.swatch) small"))

@@ -163,7 +163,7 @@ fn expect_people(tab: BrowserTab, company: Company, question: Question) {
   expect saved.sorted() == listing(company, question).sorted()
   expect tab.texts(css("#details tbody tr")) == saved[..min(saved.size, 10)].map(line => {
     cells = line.split(',').list()
-    "{cells[1]} {spoken(cells[2])} {cells[3..].join(" ")}"
+    "{cells[1]} {cells[0]} {spoken(cells[2])} {cells[3..].join(" ")}"
   })
 }
 

@@ -12,6 +12,7 @@ pub view PeopleTable(edit query: Query) {
   live flows = Flow.all.map(flow => FilterOption { value: flow.name, label: flow.label })
   live columns = [
     data_table.column("name", "Name"),
+    data_table.column("person_id", "Id"),
     data_table.column("date", "Date"),
     data_table.column("flow", "Counted under", options: @flows),
     data_table.column("from", "From", cell_class: "wrap"),
@@ -47,6 +48,7 @@ pub view PeopleTable(edit query: Query) {
     view cell(row, field) {
       match field {
         "name" => <button class="link" on.click={@opened = row.person_id}>{row.name}</button>
+        "person_id" => "{row.person_id}"
         "date" => "{calendar.day_label(row.date.day_number())}"
         "flow" => <span><i class="swatch flow-{row.flow.name}"></i>{row.flow.label}</span>
         "years" => "{row.years}"

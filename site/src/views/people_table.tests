@@ -8,7 +8,7 @@ test "a bar of the bridge lists just the people that it counts" {
   it = tally(invent(0), Question { group: "Customers", months: (12, 23) })
   tab = open_tab("/?group=Customers&months=12-23")
   tab.click("Transfers out: {it.transfers_out} people")
-  expect tab.texts(css("#details tbody tr > :nth-child(3)"))
+  expect tab.texts(css("#details tbody tr > :nth-child(4)"))
     == List.filled(it.transfers_out, Text("Transfers out"))
   tab.click("Redrawn in: 0 people")
   expect tab.count(css("#details .swatch")) == 0
@@ -33,10 +33,10 @@ test "a name opens that person's career, which goes if the selection changes und
   tab.click("Invent another company")
   tab.click(role(:tab, "Joiners and leavers"))
   first = css("#details tbody tr:first-child button")
-  name = tab.texts(first)
-  date = tab.texts(css("#details tbody tr:first-child > :nth-child(2)"))[0]
+  [name, id, date, ..] = tab.texts(css("#details tbody tr:first-child > *")) else panic("no row")
   tab.click(first)
-  expect tab.texts(css("dialog h2")) == name and tab.texts(css("dialog time")).has(date)
+  expect tab.texts(css("dialog h2")) == ["{name} Id {id}"]
+  expect tab.texts(css("dialog time")).has(date)
   tab.click("Close")
   tab.click(first)
   tab.back()
@@ -75,4 +75,20 @@ test "searching for what any cell says finds its row" {
     wait(1s)
     expect tab.texts(first) == cells
   }
+}
+
+// Returns the name, id, date and line of the bridge of each row that's found.
+fn search(tab: test_tabs.BrowserTab, words: Str) -> List<Text> {
+  tab.type(css("#details input[type=search]"), words)
+  wait(1s)
+  tab.texts(css("#details tbody tr > :nth-child(-n + 4)")).chunks(4).map(row => row.join(", "))
+}
+
+test "namesakes are told apart by their ids, which the search finds" {
+  tab = open_tab("/")
+  tab.click(role(:tab, "Joiners and leavers"))
+  (first, second) =
+    ("Anders Jensen, 1394, 28 Nov 2023, Hires", "Anders Jensen, 1512, 28 Jun 2024, Hires")
+  expect search(tab, "Anders Jensen").filter(row => row.ends_with("Hires")) == [first, second]
+  expect search(tab, "1512") == [second]
 }
