@@ -17,7 +17,7 @@ pub view RestatementPanel() {
         if @effects.is_empty() {
           "Nothing, for this selection."
         } else {
-          "Each numbered row backdates one reorganization. Rows add up across, and columns down."
+          "Each numbered row backdates one reorganization, oldest first. Rows add up across, and columns down."
         }
       </p>
     </header>

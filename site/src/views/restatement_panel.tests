@@ -17,6 +17,7 @@ test "the reorganizations that redrew a group explain the whole gap between the 
   expect rows[0] == tally(invent(0), Question { group: "Customers" }).table_row("As it was")
   expect rows[4] == tally(invent(0), Question { group: "Customers", is_restated: true })
     .table_row("Today’s chart")
+  expect tab.has_text(css("#restatement header"), "backdates one reorganization, oldest first.")
   expect tab.texts(css(".cause")) == [
     "3 Support moves under Commercial 1 Nov 2023",
     "6 Logistics moves under Customers 1 Dec 2025",
