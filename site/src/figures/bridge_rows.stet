@@ -3,10 +3,12 @@ import fields
 import ../rules/bridge { Bridge }
 import ../rules/crossing { Flow }
 import ../rules/history { History }
+import ../rules/rate { Rate }
 import ./wording { percent, signed }
 
 // The table finds its columns by name, so each flow has a field that's named after it. Leavers are
-// negative, so that every row adds up from left to right.
+// negative, so that every row adds up from left to right. The rates are kept apart from their
+// base, `person_days`, so that the table sorts them by their numbers.
 pub data Row {
   label: Text,
   reorg_index: Int? = none,
@@ -22,6 +24,7 @@ pub data Row {
   end: Int,
   turnover: F64? = none,
   apparent: F64? = none,
+  person_days: Int = 0,
 }
 
 pub Row is fields.Fields
@@ -59,12 +62,18 @@ fn counted(label: Str, start: Int, end: Int, count: fn(Flow) -> Int) -> Row {
   }
 }
 
-pub fn row(label: Str, bridge: Bridge) -> Row {
-  claim result.start == bridge.start and result.end == bridge.end and adds_up_across(result)
-  claim every flow: Flow { column(result, flow) == flow.sign * bridge.count(flow) }
+pub fn row(label: Str, source: Bridge) -> Row {
+  claim result.start == source.start and result.end == source.end and adds_up_across(result)
+  claim every flow: Flow { column(result, flow) == flow.sign * source.count(flow) }
+  claim result.person_days == source.person_days
 
-  counts = counted(label, bridge.start, bridge.end, flow => bridge.count(flow))
-  Row { ..counts, turnover: bridge.turnover(), apparent: bridge.apparent_turnover() }
+  counts = counted(label, source.start, source.end, flow => source.count(flow))
+  Row {
+    ..counts,
+    turnover: source.turnover()?.percent,
+    apparent: source.apparent_turnover()?.percent,
+    person_days: source.person_days,
+  }
 }
 
 // Whether two bridges' rows have the same figures. Their person-days may still differ, since those
@@ -97,8 +106,8 @@ fn difference(label: Str, before: Bridge, after: Bridge) -> Row {
 }
 
 // The rates are rounded first, so that a column adds up as it's printed.
-fn points_between(before: F64?, after: F64?) -> F64? {
-  (try after?.to_fixed(1).to_float()) - (try before?.to_fixed(1).to_float())
+fn points_between(before: Rate?, after: Rate?) -> F64? {
+  (try after?.percent.to_fixed(1).to_float()) - (try before?.percent.to_fixed(1).to_float())
 }
 
 // Whether each column of the rows adds up to the whole gap between the two bridges.
@@ -142,7 +151,8 @@ pub fn Row.cell(self, field: Str) -> Text {
   match fields.values(self).first_where(it => it.name == field)?.value {
     some(:int(count)) if is_difference or Flow.from_name(field) is not none => signed(count)
     some(:int(count)) => count.with_commas()
-    some(:float(rate)) => if is_difference { wording.points(rate) } else { percent(rate) }
+    some(:float(gap)) if is_difference => wording.points(gap)
+    some(:float(rate)) => percent(Rate { percent: rate, person_days: @person_days })
     else => percent(none)
   }
 }

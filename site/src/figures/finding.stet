@@ -37,7 +37,7 @@ pub fn about_company(divisions: [Part]) -> Finding {
 // In tenths of a point.
 fn overstatement(bridge: Bridge) -> Int {
   (some(apparent), some(real)) = (bridge.apparent_turnover(), bridge.turnover()) else return 0
-  (10.0 * (apparent - real)).to_int_clamped()
+  (10.0 * (apparent.percent - real.percent)).to_int_clamped()
 }
 
 pub fn about_group(group: Group, history: History, then: Bridge, today: Bridge) -> Finding {

@@ -1,9 +1,10 @@
 // The bars of the two turnover charts.
-import ../rules/bridge { Bridge, is_bridge_of, yearly_rate }
+import ../rules/bridge { Bridge, is_bridge_of }
 import ../rules/calendar { Period }
 import ../rules/crossing { Flow }
 import ../rules/ledger { total_times }
 import ../rules/person { Person }
+import ../rules/rate { Rate, yearly_rate }
 import ../rules/scope { Scope, days_worked }
 import ../rules/service { Band }
 import ../rules/sums { lengths_of_service_add_up, periods_add_up }
@@ -19,9 +20,9 @@ pub data Leavers {
   person_days: Int,
 }
 
-pub fn Leavers.turnover(self) -> F64? { yearly_rate(@departures, @person_days) }
+pub fn Leavers.turnover(self) -> Rate? { yearly_rate(@departures, @person_days) }
 
-pub fn Leavers.transfer_rate(self) -> F64? { yearly_rate(@transfers, @person_days) }
+pub fn Leavers.transfer_rate(self) -> Rate? { yearly_rate(@transfers, @person_days) }
 
 spec fn matches(bar: Leavers, counted: Bridge) -> Bool {
   bar.departures == counted.count(:departure)
@@ -208,7 +209,9 @@ pub fn step_label(step: Run, selected: Run) -> Text {
 }
 
 pub fn axis_for(bars: [Leavers]) -> Axis {
-  Axis.fitting(bars.filter_map(bar => yearly_rate(bar.departures + bar.transfers, bar.person_days)))
+  Axis.fitting(
+    bars.filter_map(bar => yearly_rate(bar.departures + bar.transfers, bar.person_days)?.percent)
+  )
 }
 
 expect steps(Run.between(4, 6)) == [Run.between(4, 4), Run.between(5, 5), Run.between(6, 6)]

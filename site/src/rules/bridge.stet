@@ -3,6 +3,7 @@ import ./calendar { Day, Period }
 import ./crossing { Crossing, Flow, count_of, net, net_by }
 import ./ledger { total_times, track_headcount }
 import ./person { Person }
+import ./rate { Rate, yearly_rate }
 import ./scope { Scope, days_worked }
 
 // `person_days` is the sum of every day's headcount.
@@ -62,11 +63,11 @@ pub fn Bridge.new(scope: Scope, people: [Person], period: Period) -> Bridge {
 pub fn Bridge.count(self, flow: Flow) -> Int { @counts[Int(flow)] }
 
 // Turnover counts only the people who left the company.
-pub fn Bridge.turnover(self) -> F64? { yearly_rate(@count(:departure), @person_days) }
+pub fn Bridge.turnover(self) -> Rate? { yearly_rate(@count(:departure), @person_days) }
 
 // What turnover would seem to be to someone who took every name that left the group for a
 // departure.
-pub fn Bridge.apparent_turnover(self) -> F64? {
+pub fn Bridge.apparent_turnover(self) -> Rate? {
   yearly_rate(@count(:departure) + @count(:transfer_out) + @count(:redrawn_out), @person_days)
 }
 
@@ -82,14 +83,6 @@ pub fn person_days(start: Int, crossings: [Crossing], period: Period) -> Int {
 // The person-days that the crossings have added or taken away by the close of this day.
 pub spec fn days_gained(crossings: [Crossing], last: Day) -> Int {
   crossings.sum(it => if it.day <= last { it.flow.sign * (last - it.day + 1) } else { 0 })
-}
-
-// Returns a count as a yearly percentage of the average headcount, or none if there was nobody.
-pub fn yearly_rate(count: Int, person_days: Int) -> F64? {
-  claim (result is none) == (person_days == 0)
-
-  if person_days == 0 { return none }
-  100.0 * F64(count) * calendar.days_in_year / F64(person_days)
 }
 
 proof fn net_by_flow(crossings: [Crossing]) {

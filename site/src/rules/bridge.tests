@@ -13,13 +13,13 @@ test "a division's bridge, counted by hand" {
 
   // Ada is there on days 1 to 30, Cam on 50 to 100, and Dee on 60 to 89.
   expect bridge.person_days == 30 + 51 + 30
-  expect bridge.turnover()?.to_fixed(1) == "329.1"
-  expect bridge.apparent_turnover()?.to_fixed(1) == "658.1"
+  expect bridge.turnover()?.percent.to_fixed(1) == "329.1"
+  expect bridge.apparent_turnover()?.percent.to_fixed(1) == "658.1"
 }
 
 test "a department that's closed by a merger has lost nobody" {
   bridge = bridge_of(:department(:brand))
-  expect bridge.turnover() == 0.0 and bridge.apparent_turnover() == 1826.25
+  expect bridge.turnover()?.percent == 0.0 and bridge.apparent_turnover()?.percent == 1826.25
 }
 
 test "a group with nobody in it has no turnover" {

@@ -105,14 +105,17 @@ view Bars(shown: [Leavers], other: [Leavers], axis: Axis, on.point: Int?) {
         aria-label="{bar.title}: departures {percent(bar.turnover())}, transfers out {percent(bar.transfer_rate())}"
         on.pointermove={on.point(at)}
       >
-        <div class="flow-departure" style.height="{axis.height(bar.turnover() else 0.0)}%"></div>
+        <div
+          class="flow-departure"
+          style.height="{axis.height(bar.turnover()?.percent else 0.0)}%"
+        ></div>
         <div
           class="flow-transfer_out"
-          style.height="{axis.height(bar.transfer_rate() else 0.0)}%"
+          style.height="{axis.height(bar.transfer_rate()?.percent else 0.0)}%"
         ></div>
         if bar.redrawn > 0 { <b class="tag">"−{bar.redrawn}"</b> }
         if other[at].turnover() is some(rate) {
-          <i class="other" style.bottom="{axis.height(rate)}%"></i>
+          <i class="other" style.bottom="{axis.height(rate.percent)}%"></i>
         }
       </div>
     }
