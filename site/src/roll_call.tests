@@ -41,7 +41,8 @@ pub fn Tally.turnover(self) -> Text { @percent(@departures) }
 pub fn Tally.apparent(self) -> Text { @percent(@departures + @transfers_out + @redrawn_out) }
 
 pub fn Tally.percent(self, count: Int) -> Text {
-  if @person_days == 0 { "–" } else { "{@rate(count).to_fixed(1)}%" }
+  if @person_days == 0 { return "–" }
+  "{@rate(count).to_fixed(1)}%{if F64(@person_days) / 365.25 < 10.0 { "†" } else { "" }}"
 }
 
 const new_year_2022 = 18_993

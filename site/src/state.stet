@@ -55,6 +55,12 @@ pub live shown_basis = basis_label(@is_restated)
 pub live other_basis = basis_label(not @is_restated)
 pub live parts = finding.parts(@shown_scope, @people, @period)
 
+pub live headline = if @group == :company {
+  finding.about_company(@parts)
+} else {
+  finding.about_group(@group, @history, @bridge_then, @bridge_today)
+}
+
 // The sunburst and the trail picture one day, at one end of the selected months.
 pub var is_picturing_end = false
 pub live pictured_day = if @is_picturing_end { @period.last } else { @period.eve }

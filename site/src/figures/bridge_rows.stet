@@ -4,7 +4,7 @@ import ../rules/bridge { Bridge }
 import ../rules/crossing { Flow }
 import ../rules/history { History }
 import ../rules/rate { Rate }
-import ./wording { percent, signed }
+import ./wording { percent, signed, unmarked }
 
 // The table finds its columns by name, so each flow has a field that's named after it. Leavers are
 // negative, so that every row adds up from left to right. The rates are kept apart from their
@@ -82,8 +82,8 @@ pub fn read_the_same(one: Bridge, other: Bridge) -> Bool {
   one.start == other.start
     and one.end == other.end
     and Flow.all.all(flow => one.count(flow) == other.count(flow))
-    and percent(one.turnover()) == percent(other.turnover())
-    and percent(one.apparent_turnover()) == percent(other.apparent_turnover())
+    and unmarked(percent(one.turnover())) == unmarked(percent(other.turnover()))
+    and unmarked(percent(one.apparent_turnover())) == unmarked(percent(other.apparent_turnover()))
 }
 
 spec fn is_gap(shown: Row, before: Bridge, after: Bridge) -> Bool {

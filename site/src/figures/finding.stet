@@ -6,7 +6,7 @@ import ../rules/person { Person }
 import ../rules/scope { Scope }
 import ../rules/units { Group }
 import ./bridge_rows { read_the_same }
-import ./wording { percent }
+import ./wording { percent, unmarked }
 
 pub data Part { group: Group, bridge: Bridge }
 
@@ -58,7 +58,8 @@ pub fn about_group(group: Group, history: History, then: Bridge, today: Bridge) 
     (none, some(_)) =>
       "{name} had nobody to count then, but has turnover of {now} on today’s chart."
     (some(_), none) => "{name} had turnover of {was}, but has nobody to count on today’s chart."
-    _ if was == now => "{name} has the same turnover on both charts, but other figures differ."
+    _ if unmarked(was) == unmarked(now) =>
+      "{name} has the same turnover on both charts, but other figures differ."
     else => "Turnover in {name} is {was} as it was, and {now} on today’s chart."
   }
 

@@ -13,16 +13,22 @@ fn Stay.person(self, id: Int, team: Team) -> Person {
   person
 }
 
-// Customers later swaps one person's department for the other's. So its two bridges often have the
-// same counts, though from different days.
+// Late in 2023, Customers swaps Support for Logistics.
+fn swap() -> History {
+  var made = History()
+  expect made.reorganize(first_day_of(20), :reparent(:support, :commercial))
+  expect made.reorganize(first_day_of(21), :reparent(:logistics, :customers))
+  made
+}
+
+// With one person in each department, the two bridges often have the same counts, though from
+// different days.
 test "the headline reports a difference exactly when the rows show one" (
   lost: Stay,
   gained: Stay,
   is_aging: Bool,
 ) {
-  var history = History()
-  expect history.reorganize(first_day_of(20), :reparent(:support, :commercial))
-  expect history.reorganize(first_day_of(21), :reparent(:logistics, :customers))
+  history = swap()
   company = Company {
     name: "Swap",
     history: copy history,
@@ -43,4 +49,20 @@ test "the headline reports a difference exactly when the rows show one" (
 
   said = about_group(group, history, bridges[0], bridges[1]).words
   expect said.contains("reads the same") == (rows[0] == rows[1])
+}
+
+test "a mark alone isn't a difference between the charts" {
+  (history, group, period) = (swap(), Group.division(:customers), calendar.months(0, 11))
+
+  // Each department has ten people for the year. An eleventh comes for two days, or for three.
+  var people = List.filled_by(20, id => {
+    Person.hire(id, "Someone", if id < 10 { :live_chat } else { :warehouse }, period.eve)
+  })
+
+  people.push(Person.hire(20, "Someone", :live_chat, period.last - 1))
+  people.push(Person.hire(21, "Someone", :warehouse, period.last - 2))
+  then = Bridge(Scope { history: copy history, group }, people, period)
+  today = Bridge(Scope { history: history.restated(), group }, people, period)
+  expect [percent(then.turnover()), percent(today.turnover())] == ["0.0%†", "0.0%"]
+  expect about_group(group, history, then, today).words.contains("reads the same")
 }

@@ -6,10 +6,21 @@ pub fn signed(count: Int) -> Text {
   "{sign}{count.abs().with_commas()}"
 }
 
-pub fn percent(rate: Rate?) -> Text {
-  known = rate else return "–"
-  "{known.percent.to_fixed(1)}%"
+pub const small_base_mark = "†"
+
+// Every rate is written here, so none can be shown without its mark.
+pub fn percent(shown: Rate?) -> Text {
+  claim result.ends_with(small_base_mark) == (shown is some(it) and it.has_small_base())
+
+  known = shown else return "–"
+  number = "{known.percent.to_fixed(1)}%"
+  if known.has_small_base() { number + small_base_mark } else { number }
 }
+
+pub fn is_marked(text: Str) -> Bool { text.contains(small_base_mark) }
+
+// A mark isn't part of its figure, so figures are compared without it.
+pub fn unmarked(text: Str) -> Text { text.replace(small_base_mark, "") }
 
 // A difference between two percentages.
 pub fn points(difference: F64) -> Text {
@@ -20,5 +31,6 @@ pub fn points(difference: F64) -> Text {
 pub fn people(count: Int) -> Text { count.with_noun("person", "people") }
 
 expect [1200, 0, -3].map(signed) == ["+1,200", "0", "−3"]
-expect percent(Rate { percent: 12.34, person_days: 9000 }) == "12.3%" and percent(none) == "–"
+expect percent(Rate { percent: 12.34, person_days: 3653 }) == "12.3%" and percent(none) == "–"
+expect percent(Rate { percent: 12.34, person_days: 3652 }) == "12.3%†"
 expect people(1) == "1 person" and people(1200) == "1,200 people"

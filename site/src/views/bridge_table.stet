@@ -2,6 +2,7 @@ import extra/data_table { Column }
 import ../figures/bridge_rows { Row }
 import ../rules/crossing { Flow }
 import ../state
+import ./small_base { Marked, SmallBaseNote }
 
 fn columns_for(heading: Str, flows: [Flow], sortable: Bool) -> List<Column> {
   var figures: List<(Text, Text)> = [("start", "Start")]
@@ -24,8 +25,9 @@ pub view BridgeTable(rows: List<Row>, label: Str, heading: Str, sortable: Bool, 
         name(row)
       } else {
         text = row.cell(field)
-        <span class.zero={text == "0"}>{text}</span>
+        <span class.zero={text == "0"}><Marked text={text}/></span>
       }
     }
   </data_table.Table>
+  <SmallBaseNote figures={rows.map(row => row.cell("turnover"))}/>
 }

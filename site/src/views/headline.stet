@@ -1,17 +1,11 @@
-import ../figures/finding
 import ../state
+import ./small_base { Marked }
 
 pub view Headline() {
-  live found = if state.group == :company {
-    finding.about_company(state.parts)
-  } else {
-    finding.about_group(state.group, state.history, state.bridge_then, state.bridge_today)
-  }
-
   <p id="headline" tabindex="-1">
-    <span>{@found.words}</span>
+    <span><Marked text={state.headline.words}/></span>
     " "
-    match @found.lead {
+    match state.headline.lead {
       some(:group(group)) => <button class="link" on.click={state.select_group(group)}>
         "Look at {group.label()}"
       </button>

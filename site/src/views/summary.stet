@@ -1,6 +1,7 @@
-import ../figures/wording { percent }
+import ../figures/wording { is_marked, percent, unmarked }
 import ../rules/bridge { Bridge }
 import ../state
+import ./small_base { Marked, SmallBaseMark, SmallBaseNote }
 
 table Figure | label: Str          | meaning: Str {
   headcount  | "Headcount"         | "At the start and at the end of the selected months."
@@ -23,21 +24,32 @@ fn Figure.written(self, bridge: Bridge) -> Text {
 }
 
 pub view Summary() {
+  // The note serves the headline too, which may quote the rates of a division.
+  live with_rates = [
+    state.headline.words,
+    percent(state.bridge_then.turnover()),
+    percent(state.bridge_today.turnover()),
+  ]
+
   <dl id="summary">
     for figure in Figure.all {
       shown = figure.written(state.shown_bridge)
       other = figure.written(state.other_bridge)
       <div>
         <dt tabindex="0" data-tip={figure.meaning}>{figure.label}</dt>
-        <dd class="figure">{shown}</dd>
+        <dd class="figure"><Marked text={shown}/></dd>
         <dd class="other">
           if shown == other {
             "Same on both charts"
           } else {
-            <mark>"{state.other_basis}: {other}"</mark>
+            // Only a figure that differs is amber, and never its mark.
+            words = "{state.other_basis}: {unmarked(other)}"
+            if unmarked(shown) == unmarked(other) { {words} } else { <mark>{words}</mark> }
+            if is_marked(other) { <SmallBaseMark/> }
           }
         </dd>
       </div>
     }
   </dl>
+  <div id="summary-note"><SmallBaseNote figures={@with_rates}/></div>
 }

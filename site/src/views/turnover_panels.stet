@@ -5,6 +5,7 @@ import ../rules/service { Band }
 import ../selection { all_bands, months_label }
 import ../state
 import ./plot { Brush, Plot, Thumbs }
+import ./small_base { Marked }
 
 pub view ServicePanel() {
   var pointed: Int? = none
@@ -88,11 +89,17 @@ pub view LeaversPanel() {
 view Legend(shown: Leavers, other: Leavers) {
   <ul class="legend">
     <li class="title">{shown.title}</li>
-    <li><i class="flow-departure"></i>"Departures " <b>{percent(shown.turnover())}</b></li>
     <li>
-      <i class="flow-transfer_out"></i>"Transfers out " <b>{percent(shown.transfer_rate())}</b>
+      <i class="flow-departure"></i>"Departures " <b><Marked text={percent(shown.turnover())}/></b>
     </li>
-    <li><i class="other"></i>"{state.other_basis} " <b>{percent(other.turnover())}</b></li>
+    <li>
+      <i class="flow-transfer_out"></i>
+      "Transfers out "
+      <b><Marked text={percent(shown.transfer_rate())}/></b>
+    </li>
+    <li>
+      <i class="other"></i>"{state.other_basis} " <b><Marked text={percent(other.turnover())}/></b>
+    </li>
   </ul>
 }
 
