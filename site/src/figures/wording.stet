@@ -19,6 +19,9 @@ pub fn percent(shown: Rate?) -> Text {
 
 pub fn is_marked(text: Str) -> Bool { text.contains(small_base_mark) }
 
+// For a label that only a screen reader gets.
+pub fn spoken(text: Str) -> Text { text.replace(small_base_mark, " (small base)") }
+
 // A mark isn't part of its figure, so figures are compared without it.
 pub fn unmarked(text: Str) -> Text { text.replace(small_base_mark, "") }
 

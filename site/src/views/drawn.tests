@@ -1,5 +1,7 @@
-// Reads back the sizes at which things are drawn.
+// Reads back what the charts have drawn.
 import test_tabs { BrowserTab, css }
+import ../invent/company { Company }
+import ../roll_call { Question, tally }
 
 // Returns a percentage from an element's style.
 pub fn percentage(tab: BrowserTab, selector: Str, property: Str) -> F64 {
@@ -12,4 +14,17 @@ pub fn percentage(tab: BrowserTab, selector: Str, property: Str) -> F64 {
 pub fn point_at_cell(tab: BrowserTab, panel: Str, cell: Int, cell_count: Int) {
   brush = css("{panel} .brush")
   tab.point_at(brush, (F64(cell) + 0.5) / F64(cell_count) * tab.bounding_box(brush).width, 50.0)
+}
+
+// Compares a column of a turnover chart with the roll call: its marks, and what a screen reader gets.
+pub fn expect_column(tab: BrowserTab, panel: Str, position: Int, company: Company, question: Question) {
+  column = "{panel} .column:nth-child({position + 1})"
+  bar = tally(company, question)
+  dot = tally(company, Question { ..question, is_restated: not question.is_restated })
+  expect tab.count(css("{column} .foot .small-base")) == Int(1 <= bar.person_days <= 3652)
+  expect tab.count(css("{column} .other .small-base")) == Int(1 <= dot.person_days <= 3652)
+  other = if question.is_restated { "As it was" } else { "Today’s chart" }
+  rates = ": departures {bar.turnover()}, transfers out {bar.percent(bar.transfers_out)}. "
+    + "{other}: departures {dot.turnover()}"
+  expect tab.name_of(css(column)).ends_with(rates.replace("†", " (small base)"))
 }

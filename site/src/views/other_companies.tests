@@ -5,6 +5,7 @@ import ../invent/company { Company, invent }
 import ../roll_call {
   Question, Tally, first_day_of, listing, minus, plus, seats_on, tally, team_of,
 }
+import ./drawn { expect_column }
 
 with test_tabs
 
@@ -104,13 +105,8 @@ fn expect_figures(tab: BrowserTab, company: Company, question: Question) {
 
 fn expect_bands(tab: BrowserTab, company: Company, question: Question) {
   for band in 0..7 {
-    it = tally(company, Question {
-      ..question,
-      days_served: (band_edges[band], band_edges[band + 1]),
-    })
-
-    expect tab.name_of(css("#service .column:nth-child({band + 1})"))
-      .ends_with(": departures {it.turnover()}, transfers out {it.percent(it.transfers_out)}")
+    days_served = (band_edges[band], band_edges[band + 1])
+    expect_column(tab, "#service", band, company, Question { ..question, days_served })
   }
 }
 

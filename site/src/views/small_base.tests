@@ -1,4 +1,7 @@
 import test_tabs { BrowserTab, css, open_tab }
+import ../invent/company { invent }
+import ../roll_call { Question }
+import ./drawn { expect_column, point_at_cell }
 
 with test_tabs
 
@@ -67,6 +70,30 @@ test "the company's headline is marked by the base of the division that it quote
   expect tab.count(css("#headline .small-base")) == 2
   expect tab.count(css("#summary .small-base")) == 0
   expect tab.is_visible(css("#summary-note .small-base-note"))
+}
+
+test "some bands can be marked when their total isn't, and the legend follows the pointer" {
+  tab = open_tab("/?group=Commercial&months=24-26")
+  expect tab.count(css(":is(#summary, #leavers, .legend) .small-base")) == 0
+  expect tab.count(css(":is(#summary-note, #leavers) .small-base-note")) == 0
+  expect tab.is_visible(css("#service .small-base-note"))
+  for band, marks in [1, 1, 0, 0, 0, 0, 1] {
+    expect tab.count(css("#service .column:nth-child({band + 1}) .foot .small-base")) == marks
+    point_at_cell(tab, "#service", band, 7)
+    expect tab.count(css("#service .legend .small-base")) == 3 * marks
+  }
+}
+
+test "a bar and its dot are each marked by their own base" {
+  is_restated = each(false, true)
+  tab = open_tab("/?group=Sales&months=8-10&chart={if is_restated { "today" } else { "then" }}")
+  for at in 0..3 {
+    question = Question { group: "Sales", months: (8 + at, 8 + at), is_restated }
+    expect_column(tab, "#leavers", at, invent(0), question)
+  }
+
+  expect tab.count(css("#leavers .column:nth-child(2) .small-base")) == 1
+  expect tab.is_visible(css("#leavers .small-base-note"))
 }
 
 test "marked rates sort among the others by their numbers" {

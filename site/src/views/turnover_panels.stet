@@ -1,11 +1,11 @@
 import ../figures/axis { Axis }
 import ../figures/turnover { Leavers }
-import ../figures/wording { percent }
+import ../figures/wording { is_marked, percent, spoken }
 import ../rules/service { Band }
 import ../selection { all_bands, months_label }
 import ../state
 import ./plot { Brush, Plot, Thumbs }
-import ./small_base { Marked }
+import ./small_base { Marked, SmallBaseMark, SmallBaseNote }
 
 pub view ServicePanel() {
   var pointed: Int? = none
@@ -44,6 +44,7 @@ pub view ServicePanel() {
       high_label="Longest service, {Band.all[state.bands.last].label}"
       on.preview={state.preview_bands(value)}
     />
+    <SmallBaseNote figures={(@shown + @other).map(bar => percent(bar.turnover()))}/>
   </section>
 }
 
@@ -80,6 +81,7 @@ pub view LeaversPanel() {
     <div class="labels">
       for step in @steps key step.first { <span>{turnover.step_label(step, state.months)}</span> }
     </div>
+    <SmallBaseNote figures={(@shown + @other).map(bar => percent(bar.turnover()))}/>
     if @shown.any(bar => bar.redrawn > 0) {
       <p class="note">"Tags count people redrawn out, who aren’t in the rates."</p>
     }
@@ -106,10 +108,12 @@ view Legend(shown: Leavers, other: Leavers) {
 view Bars(shown: [Leavers], other: [Leavers], axis: Axis, on.point: Int?) {
   <div class="bars" on.pointerleave={on.point(none)}>
     for at, bar in shown key at {
+      (departures, dot) = (percent(bar.turnover()), percent(other[at].turnover()))
+      rates = "departures {departures}, transfers out {percent(bar.transfer_rate())}"
       <div
         class="column"
         role="img"
-        aria-label="{bar.title}: departures {percent(bar.turnover())}, transfers out {percent(bar.transfer_rate())}"
+        aria-label={spoken("{bar.title}: {rates}. {state.other_basis}: departures {dot}")}
         on.pointermove={on.point(at)}
       >
         <div
@@ -120,9 +124,16 @@ view Bars(shown: [Leavers], other: [Leavers], axis: Axis, on.point: Int?) {
           class="flow-transfer_out"
           style.height="{axis.height(bar.transfer_rate()?.percent else 0.0)}%"
         ></div>
+        if is_marked(departures) { <span class="foot"><SmallBaseMark/></span> }
         if bar.redrawn > 0 { <b class="tag">"−{bar.redrawn}"</b> }
         if other[at].turnover() is some(rate) {
-          <i class="other" style.bottom="{axis.height(rate.percent)}%"></i>
+          <i
+            class="other"
+            class.marked={is_marked(dot)}
+            style.bottom="{axis.height(rate.percent)}%"
+          >
+            if is_marked(dot) { <SmallBaseMark/> }
+          </i>
         }
       </div>
     }
