@@ -40,3 +40,5 @@ text {
 .hub:enabled:hover { background: var(--secondary); }
 .hub b { font-size: 1.45rem; }
 .nobody { position: absolute; inset: 66% 0 auto; text-align: center; }
+.other-end { margin: 0; font-size: 0.85rem; text-align: center; }
+.nobody button { display: block; margin-inline: auto; }

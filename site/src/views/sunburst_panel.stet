@@ -48,6 +48,8 @@ pub view SunburstPanel() {
       " Choose a wedge to drill in."
     </p>
     <Rings wedges={@wedges} chart={@chart} other_chart={state.other_scope.history.chart_on(@day)}/>
+    // An empty team's neighbors may fill the rings, which leaves no room there.
+    if state.group is :team(_) { <OtherEnd/> }
     <p class="note">
       if state.is_restated {
         "Hatched teams sat elsewhere then, and wear their old division’s color."
@@ -157,6 +159,23 @@ view Hub(wedge: Wedge, parent: Group?) {
     <span>{wedge.group.label()}</span>
   </button>
   if wedge.count == 0 and wedge.group is not :team(_) {
-    <p class="note nobody">"There’s nobody to count here on this day."</p>
+    <div class="nobody">
+      <p class="note">"There’s nobody to count here on this day."</p>
+      <OtherEnd/>
+    </div>
+  }
+}
+
+// Offers the other end of the selected months, if the group has people only there.
+view OtherEnd() {
+  live is_end = state.is_picturing_end
+  live here = if @is_end { state.shown_bridge.end } else { state.shown_bridge.start }
+  live there = if @is_end { state.shown_bridge.start } else { state.shown_bridge.end }
+
+  if @here == 0 and @there > 0 {
+    <p class="other-end">
+      "{@there.with_noun("person is", "people are")} here at the {if @is_end { "start" } else { "end" }}. "
+      <button class="link" on.click={state.picture_end(not @is_end)}>"Show them"</button>
+    </p>
   }
 }

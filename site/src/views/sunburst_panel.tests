@@ -61,6 +61,41 @@ test "a department that doesn't exist yet is empty" {
   expect tab.is_visible("There’s nobody to count here on this day.")
 }
 
+test "an empty sunburst says how many are at the end, and one click shows them" {
+  tab = open_tab("/?group=Enterprise")
+  tab.resize(1024, 800)
+  expect tab.texts(css(".other-end")) == ["62 people are here at the end. Show them"]
+  tab.click("Show them")
+  wait(1s)
+  expect tab.is_focused(css("#sunburst")) and not tab.is_visible("Show them")
+  tab.hover(css("h1"))
+  expect tab.texts(css(".hub")) == ["62 Enterprise"]
+  expect tab.texts(css(".rings text")) == ["Key accounts", "Partners"]
+  expect tab.attribute("At end", "aria-pressed") == "true"
+}
+
+test "a department that has closed offers its start" {
+  count = tally(invent(0), Question { group: "Brand" }).start
+  tab = open_tab("/?group=Brand")
+  expect not tab.is_visible("Show them")
+  tab.click("At end")
+  expect tab.texts(css(".other-end")) == ["{count} people are here at the start. Show them"]
+  tab.press_in("Show them", "enter")
+  expect tab.texts(css(".hub")) == ["{count} Brand"]
+}
+
+test "a team with nobody of that service has the offer too" {
+  counted = tally(invent(0), Question { group: "Contracts", days_served: (365, 730) })
+  expect counted.start == 0
+  expect open_tab("/?group=Contracts&service=2-2").texts(css(".other-end"))
+    == ["{counted.end} people are here at the end. Show them"]
+}
+
+test "nothing is offered if both ends are empty, or neither is" {
+  tab = open_tab("/?group=Enterprise&{each("months=0-11", "chart=today")}")
+  expect tab.is_visible(css(".hub")) and not tab.is_visible("Show them")
+}
+
 fn color_of(tab: test_tabs.BrowserTab, group: Str) -> Text? {
   tab.attribute(css("g[aria-label^='{group},'] > path:first-child"), "style")
 }
