@@ -19,15 +19,17 @@ pub view BridgeTable(rows: List<Row>, label: Str, heading: Str, sortable: Bool, 
   live columns = columns_for(heading, state.flows, sortable)
   live table = data_table.table(rows, row => row.label, @columns)
 
-  <data_table.Table table={@table} label={label} cards={false} class="pin-first">
-    view cell(row, field) {
-      if field == "label" {
-        name(row)
-      } else {
-        text = row.cell(field)
-        <span class.zero={text == "0"}><Marked text={text}/></span>
+  <div>
+    <data_table.Table table={@table} label={label} cards={false} class="pin-first">
+      view cell(row, field) {
+        if field == "label" {
+          name(row)
+        } else {
+          text = row.cell(field)
+          <span class.zero={text == "0"}><Marked text={text}/></span>
+        }
       }
-    }
-  </data_table.Table>
+    </data_table.Table>
+  </div>
   <SmallBaseNote figures={rows.map(row => row.cell("turnover"))}/>
 }
