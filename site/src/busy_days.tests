@@ -197,8 +197,11 @@ test "no list or career puts anyone where they weren't at the close of a day" (s
   }
 }
 
-test "a career has a step each time that the person's place changes, and no others" (seed: u32) {
-  company = busy_company(seed)
+test "a career has a step each time that the person's place changes, and no others but aging" (
+  asked: Case,
+) {
+  company = busy_company(asked.seed)
+  scope = Case { ..asked, is_restated: false }.scope(company, groups[asked.seed % groups.size])
   for person in company.people {
     var expected = List<(Int, Text)>()
     for offset in days {
@@ -218,8 +221,8 @@ test "a career has a step each time that the person's place changes, and no othe
       }
     }
 
-    scope = Scope { history: copy company.history, group: :company }
-    told = career.events(scope, person, calendar.months(12, 12))
+    told = career.events(scope, person, calendar.months(asked.first, asked.last))
+      .filter(event => event.flow is not some(:aged_in | :aged_out))
     expect told.map(event => (Int(event.day), event.place)) == expected
   }
 }
