@@ -25,7 +25,7 @@ The company, group, brushes and switch are kept in the address, so a link shares
 4. The steps that a career counts are exactly that person's rows in the list of joiners and leavers, before any search or filter, with the same dates and lines of the bridge.
 5. A rate is marked exactly when its own base is small, wherever it's shown.
 
-Where the brief is silent, the page decides as follows.
+Where the brief is silent, these apply.
 
 - People work in teams, teams are in departments, and departments are in divisions. A reorganization moves whole teams, so restating never has to guess.
 - A reorganization has to make sense on the chart of its day. A split takes only its source's teams, to a department that has none. A merger needs two open departments, and a new parent has to be new.
@@ -38,8 +38,8 @@ Where the brief is silent, the page decides as follows.
 - A career tells the whole story. A step names a line of the bridge only if the bridge on show counts it, and otherwise says "Not counted". Each aging that the bridge counts has a step of its own, before a move or a redrawing on the same day.
 - People can share a name. The list and the career show the id that's in the CSV, and the list's search finds it.
 - Turnover is departures per year over the average daily headcount. A year is 365.25 days.
-- A rate's base is small below ten person-years, that is, at 3,652 person-days or fewer. Such a rate is still shown, with a † that a line nearby explains, and still sorts by its number. A dash has no mark, and nor has a difference in points.
-- The headline says that a group reads the same on both charts when their two rows in the table of redrawing have the same figures. The company and a closed department have headlines of their own.
+- A rate's base is small below ten person-years, that is, at 3,652 person-days or fewer. Such a rate is still shown, with a † that a line nearby explains, and still sorts by its number. A bar has its † at its foot, and a dot inside it. A dash has no mark, and nor has a difference in points.
+- The headline says that a group reads the same on both charts when their two rows in the table of redrawing have the same figures. A mark isn't a figure: if two equal rates differ only in their marks, the summary shows both, without amber. The company and a closed department have headlines of their own.
 - When the selected group has nobody on the sunburst's day, but has at the other end of the selected months, the sunburst says how many, and offers to show them.
 - The trail shows where a group sat on the sunburst's day. A department that isn't open then is shown where it opens, or where it closed.
 - Reorganizations are backdated oldest first, and the table of redrawing says so. Where two affect the same figure, each one's share depends on that order, though their total doesn't.
@@ -66,6 +66,7 @@ These hold for any people, charts, group, dates and length of service, whenever 
 - A change of teams that takes someone in or out is a transfer, unless both teams were redrawn across the edge that day. If they're in the group on both days, it's counted as a move inside (promises.stet, ledger.stet).
 - Someone who hasn't left is never a departure, and someone who never changed teams is never a transfer. The company as a whole has no transfers, and counts everyone on its staff when no length of service is selected (promises.stet).
 - Each time that someone joins or leaves is found once, with the right person, day and teams, and nothing else is found (ledger.stet). The list has a row for each, with that person's id and name, the date and the line of the bridge (people_rows.stet).
+- A career has one counted step for each time that the bridge counts that person, with that date and line, and no other counted step (career.stet).
 - Each bar of the bridge begins where the last ended, and together they reach its end if no line with anyone on it is left out (waterfall.stet). Nobody ages in or out unless a length of service is selected (promises.stet).
 
 **What adds up**
@@ -81,19 +82,25 @@ These hold for any people, charts, group, dates and length of service, whenever 
 - Its stages begin with the bridge as it was, and end with the one on today's chart. A reorganization has no share in the difference if it took no team into or out of the group, or came before the selected months (restatement.stet).
 - In the table, each row's counts add up across, and the shares add up to the whole difference in each count (bridge_rows.stet).
 
+**Small bases**
+
+- A rate keeps the person-days that it was given, and is written with a † exactly when those are under ten person-years. A dash never is (rate.stet, wording.stet).
+
 ### Where the proofs stop
 
-They end at whole numbers and records, before anything is turned into a rate, words or a shape. They don't cover state.stet or the views, which hand the selection from one proved function to the next.
+Apart from that mark, they end at whole numbers and records, before anything is turned into a rate, words or a shape. They don't cover state.stet or the views, which hand the selection from one proved function to the next.
 
 They take some definitions as given, so read these as part of the claims: `happens` and `is_across_edge`, which say what each line of the bridge means; `Scope.counts` and the one-line tests that it calls; `Chart.allows`; and the tables of units and of bands.
 
 ## What's only tested
 
 - The division that makes a rate, its rounding, and the differences between rates.
+- That each rate on the page is given its own base, and that its mark is drawn, named for screen readers and explained.
 - That a reorganization which did touch a group gets the right share of the difference.
 - The places, reasons and years of service in the lists, and the text of the CSV.
 - That "Groups inside" lists no group that doesn't belong there, and that the trail names the right groups from its chart.
-- The sunburst, which does its own counting, and the careers, the list of reorganizations and the headline.
+- A career's words and order, and its steps that aren't counted.
+- The sunburst, which does its own counting, and the list of reorganizations and the headline.
 - The invented company, apart from the rules for its records and that its ids are in order.
 - All that's drawn, and that the controls pass the right selection to the rules.
 
@@ -101,7 +108,7 @@ Most of these are compared with a slow daily roll call, which has its own calend
 
 ## What's checked as it runs
 
-The page panics, and doesn't show a wrong figure, if it's asked for months or bands that are backward or out of range, or if an invented move, exit or reorganization is refused. Nonsense in the address gets a default first.
+The page panics, and doesn't show a wrong figure, if it's asked for months or bands that are backward or out of range, or if an invented move, exit or reorganization is refused. So does a career, if the bridge counts something that matches nothing on the person's record, or no band's edge. Nonsense in the address gets a default first.
 
 ## The code
 
