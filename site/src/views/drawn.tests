@@ -16,8 +16,15 @@ pub fn point_at_cell(tab: BrowserTab, panel: Str, cell: Int, cell_count: Int) {
   tab.point_at(brush, (F64(cell) + 0.5) / F64(cell_count) * tab.bounding_box(brush).width, 50.0)
 }
 
-// Compares a column of a turnover chart with the roll call: its marks, and what a screen reader gets.
-pub fn expect_column(tab: BrowserTab, panel: Str, position: Int, company: Company, question: Question) {
+// Compares a column of a turnover chart with the roll call: its marks, and what a screen reader
+// gets.
+pub fn expect_column(
+  tab: BrowserTab,
+  panel: Str,
+  position: Int,
+  company: Company,
+  question: Question,
+) {
   column = "{panel} .column:nth-child({position + 1})"
   bar = tally(company, question)
   dot = tally(company, Question { ..question, is_restated: not question.is_restated })
