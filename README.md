@@ -24,13 +24,15 @@ The company, group, brushes and switch are kept in the address, so a link shares
 3. Nobody belongs to two departments on the same day.
 4. The steps that a career counts are exactly that person's rows in the list of joiners and leavers, before any search or filter, with the same dates and lines of the bridge.
 5. A rate is marked exactly when its own base is small, wherever it's shown.
+6. Everyone who leaves the company from the selection is counted under exactly one reason. The ticked reasons add up to Departures, and the rest to Other exits.
+7. Choosing reasons never changes a headcount, a joiner, a transfer, a redrawing, an aging, the person-days or apparent turnover. With all four ticked, every exit is a departure.
 
 Where the brief is silent, these apply.
 
 - People work in teams, teams are in departments, and departments are in divisions. A reorganization moves whole teams, so restating never has to guess.
 - A reorganization has to make sense on the chart of its day. A split takes only its source's teams, to a department that has none. A merger needs two open departments, and a new parent has to be new.
 - The records run from 2022 to 2026, and "today" is the end of 2026.
-- Joiners and leavers are hires and departures, transfers, and people *redrawn* in or out by a reorganization. Service is measured on each day, so with a range of it selected, people also *age* in and out.
+- Joiners and leavers are hires and exits, transfers, and people *redrawn* in or out by a reorganization. Service is measured on each day, so with a range of it selected, people also *age* in and out.
 - Bands of service begin after a fixed number of days, such as 183, which can be two days off the anniversary.
 - Headcount is taken at the close of a day. An exit is dated on the first day that the person isn't counted.
 - On one day, exits come first, and then service grows. Then each person goes straight from their team on the old chart to their team on the new one. If that takes them into or out of a group, it's a transfer when either chart has the group's edge between the two teams, and otherwise they're redrawn.
@@ -38,12 +40,18 @@ Where the brief is silent, these apply.
 - A career tells the whole story. A step names a line of the bridge only if the bridge on show counts it, and otherwise says "Not counted". Each aging that the bridge counts has a step of its own, before a move or a redrawing on the same day.
 - People can share a name. The list and the career show the id that's in the CSV, and the list's search finds it.
 - Turnover is departures per year over the average daily headcount. A year is 365.25 days.
+- A departure is an exit for a ticked reason, and at least one reason is always ticked. Apparent turnover counts every exit, since a comparison of staff lists can't see reasons.
+- While a reason is unticked, the bridge, both tables of bridges, the list, the CSV and careers have "Other exits", and the two turnover charts leave those people out. The toolbar, the headline, a career's note and the definitions name the ticked reasons. With all four ticked, "Other exits" appears nowhere, and the list drops that filter.
+- "Why people left" always has all four reasons, and ticking changes none of its figures. The other chart's count and rate are each amber if they differ as they're written. Only the shown chart's count lists its people, since the list is of that chart.
+- The address has the ticked reasons as `reasons=resigned,dismissed,laid-off,retired`. Order and repeats don't matter, unknown words are ignored, and if none is left, all four count. The choice outlasts drilling, brushing, the switch and inventing another company. Choosing a reorganization from its list resets it.
 - A rate's base is small below ten person-years, that is, at 3,652 person-days or fewer. Such a rate is still shown, with a † that a line nearby explains, and still sorts by its number. A bar has its † at its foot, and a dot inside it. A dash has no mark, and nor has a difference in points.
-- The headline says that a group reads the same on both charts when their two rows in the table of redrawing have the same figures. A mark isn't a figure: if two equal rates differ only in their marks, the summary shows both, without amber. The company and a closed department have headlines of their own.
+- The headline says that a group reads the same on both charts when their two rows in the table of redrawing have the same figures, and so have both sides of "Why people left". A mark isn't a figure: if two equal rates differ only in their marks, the summary shows both, without amber. The company and a closed department have headlines of their own.
+- While a reason is unticked, the company's headline names the division with the highest turnover on the chart that's shown, or says that nobody left for a ticked reason. Rates are compared before rounding, and a tie goes to the first in the alphabet. A division with a dash for its rate is passed over.
 - When the selected group has nobody on the sunburst's day, but has at the other end of the selected months, the sunburst says how many, and offers to show them.
 - The trail shows where a group sat on the sunburst's day. A department that isn't open then is shown where it opens, or where it closed.
 - Reorganizations are backdated oldest first, and the table of redrawing says so. Where two affect the same figure, each one's share depends on that order, though their total doesn't.
 - Both tables of bridges show all their columns in a window that's 1024 pixels wide.
+- A line that explains a † or a tag keeps its room while it isn't needed, so that no chart moves or changes size when it comes or goes.
 
 ## What's proved
 
