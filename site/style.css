@@ -76,6 +76,9 @@ mark { padding: 0 0.25em; border-radius: 3px; background: var(--warning-soft); c
 .panel h2 { margin: 0 auto 0 0; font: 600 1.1rem / 1.3 var(--serif); }
 .panel > header p, .note { margin: 0; color: var(--muted-foreground); font-size: 0.78rem; }
 
+/* A note keeps its room while it isn't needed, so the charts stay put under a brush. */
+.note.unneeded { visibility: hidden; }
+
 .charts {
   display: grid;
   grid-template:

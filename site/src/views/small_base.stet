@@ -15,9 +15,9 @@ pub view Marked(text: Str) {
 
 // `figures` are those that it's near, as they're written.
 pub view SmallBaseNote(figures: [Text]) {
-  if figures.any(figure => is_marked(figure)) {
-    <p class="note small-base-note">
-      "{small_base_mark} Small base: under ten person-years, so one leaver moves the rate by more than ten points."
-    </p>
-  }
+  live is_needed = figures.any(figure => is_marked(figure))
+
+  <p class="note" class.small-base-note={@is_needed} class.unneeded={not @is_needed}>
+    "{small_base_mark} Small base: under ten person-years, so one leaver moves the rate by more than ten points."
+  </p>
 }

@@ -106,3 +106,22 @@ test "marked rates sort among the others by their numbers" {
     expect tenths == tenths.sorted()
   }
 }
+
+test "no chart moves or changes size when a drag brings in the lines that explain marks" {
+  set_time_limit(120s)
+  tab = open_tab("/?group=Field&months=0-47")
+  charts = css(".charts :is(.panel, .plot, .rings, .waterfall)")
+  notes = css(":is(#summary-note, #service, #leavers) .small-base-note")
+  for width in [1440, 1024, 360] {
+    tab.resize(width, 900)
+    point_at_cell(tab, "#timeline", 50, 60)
+    before = tab.bounding_boxes(charts)
+    expect tab.count(notes) == 0 and not tab.screen().contains("Small base")
+    tab.pointer_down()
+    for month in [51, 50] { point_at_cell(tab, "#timeline", month, 60) }
+    expect tab.count(notes) == 3 and tab.screen().contains("Small base")
+    expect tab.bounding_boxes(charts) == before
+    tab.press("escape")
+    tab.pointer_up()
+  }
+}

@@ -14,8 +14,7 @@ dt {
 .figure { font-size: clamp(1.1rem, 1.6vw, 1.5rem); font-weight: 650; letter-spacing: -0.02em; }
 .other { color: var(--muted-foreground); font-size: 0.75rem; }
 
-/* The note's line is kept while it's empty, so the charts stay put under a brush. */
-#summary-note { min-height: 1.2rem; margin-block: -0.5rem; border: none; }
+#summary-note { margin-block: -0.5rem; border: none; }
 
 @media (width <= 62rem) { dl { grid-template-columns: repeat(3, 1fr); } }
 @media (width <= 40rem) { dl { grid-template-columns: repeat(2, 1fr); } }

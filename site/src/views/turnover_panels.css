@@ -14,7 +14,6 @@ i.other { border: 2px solid var(--other-basis); border-radius: 50%; background: 
 /* A dot holds its own mark. A bar's is at its foot, where no dot can hide it. */
 .column i.marked { display: grid; place-content: center; width: 14px; height: 14px; border-width: 1.5px; font: 10px / 1 var(--font-sans); }
 .foot { position: absolute; top: calc(100% + 7px); font-size: 0.8rem; line-height: 1; }
-section:has(.foot) .labels { margin-top: 0.75rem; }
 
 .tag {
   z-index: 1;
@@ -27,4 +26,5 @@ section:has(.foot) .labels { margin-top: 0.75rem; }
   line-height: 1.3;
 }
 
-.labels { justify-items: center; }
+/* There's always room above the labels for the bars' marks. */
+.labels { justify-items: center; margin-top: 0.75rem; }

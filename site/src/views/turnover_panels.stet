@@ -82,9 +82,9 @@ pub view LeaversPanel() {
       for step in @steps key step.first { <span>{turnover.step_label(step, state.months)}</span> }
     </div>
     <SmallBaseNote figures={(@shown + @other).map(bar => percent(bar.turnover()))}/>
-    if @shown.any(bar => bar.redrawn > 0) {
-      <p class="note">"Tags count people redrawn out, who aren’t in the rates."</p>
-    }
+    <p class="note" class.unneeded={@shown.all(bar => bar.redrawn == 0)}>
+      "Tags count people redrawn out, who aren’t in the rates."
+    </p>
   </section>
 }
 

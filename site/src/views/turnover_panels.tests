@@ -91,3 +91,13 @@ test "the switch restates both turnover charts" {
   expect tab.texts(css("#service .legend b")) == expected
   expect tab.texts(css("#leavers .legend b")) == expected
 }
+
+test "the line about tags shows only when there are some, and moves no chart" {
+  tab = open_tab("/?group=Customers&months=12-23")
+  tab.resize(1440, 900)
+  before = tab.bounding_boxes(css(".plot"))
+  expect tab.screen().contains("Tags count people")
+  tab.click("2022")
+  expect not tab.screen().contains("Tags count people")
+  expect tab.bounding_boxes(css(".plot")) == before
+}
