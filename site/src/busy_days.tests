@@ -16,6 +16,7 @@ import ./rules/chart { Change }
 import ./rules/history { History }
 import ./rules/ledger
 import ./rules/person { Person, Reason }
+import ./rules/reasons { Reasons }
 import ./rules/scope { Scope }
 import ./rules/service
 import ./rules/units { Group, Team }
@@ -70,12 +71,23 @@ table Length | first_band: Int | last_band: Int | least: Int | below: Int {
 
 type Month = Int where 11 <= it <= 14
 
-data Case { seed: u32, first: Month, last: Month, length: Length, is_restated: Bool }
-  where first <= last
+data Case {
+  seed: u32,
+  first: Month,
+  last: Month,
+  length: Length,
+  is_restated: Bool,
+  reasons: Reasons,
+} where first <= last
 
 fn Case.scope(self, company: Company, group: Group) -> Scope {
   history = if @is_restated { company.history.restated() } else { copy company.history }
-  Scope { history, group, service: service.bands(@length.first_band, @length.last_band) }
+  Scope {
+    history,
+    group,
+    service: service.bands(@length.first_band, @length.last_band),
+    reasons: @reasons,
+  }
 }
 
 fn Case.question(self, group: Group) -> Question {
@@ -84,6 +96,7 @@ fn Case.question(self, group: Group) -> Question {
     months: (@first, @last),
     days_served: (@length.least, @length.below),
     is_restated: @is_restated,
+    unticked: Reason.all.filter(reason => not @reasons.has(reason)),
   }
 }
 
@@ -98,6 +111,7 @@ test "a bridge's row, rates and all, agrees with the roll call" (asked: Case) {
     expect "Row {columns.words().list().map(field => row.cell(field)).join(" ")}"
       == expected.table_row("Row")
     expect (row.aged_in, -row.aged_out) == (expected.aged_in, expected.aged_out)
+    expect -row.other_exit == expected.other_exits
     expect ledger.moves_inside(scope, company.people, period) == expected.moves_inside
   }
 }
@@ -251,7 +265,7 @@ test "the headline says that the charts read the same exactly when their rows do
     bridges = both.map(it => Bridge(it.scope(company, group), company.people, period))
     rows = both.map(it => {
       counted = tally(company, it.question(group))
-      (counted.table_row("Row"), counted.aged_in, counted.aged_out)
+      (counted.table_row("Row"), counted.aged_in, counted.aged_out, counted.other_exits)
     })
 
     said = finding.about_group(group, company.history, bridges[0], bridges[1]).words

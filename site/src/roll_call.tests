@@ -4,7 +4,7 @@
 import time
 import ./invent/company { Company }
 import ./rules/chart { Change }
-import ./rules/person { Person }
+import ./rules/person { Person, Reason }
 import ./rules/units { Department, Division, Team }
 
 pub data Question {
@@ -13,6 +13,11 @@ pub data Question {
   days_served: (Int, Int) = (0, 99_999),
   is_restated: Bool = false,
   backdated: Int = 0,
+  unticked: List<Reason> = [],
+}
+
+fn Question.sets_aside(self, person: Person) -> Bool {
+  @unticked.any(reason => person.reason_for_leaving == reason)
 }
 
 // Whether to take the reorganization at this position as having always been in force.
@@ -24,6 +29,7 @@ pub data Tally {
   end: Int = 0,
   hires: Int = 0,
   departures: Int = 0,
+  other_exits: Int = 0,
   transfers_in: Int = 0,
   transfers_out: Int = 0,
   redrawn_in: Int = 0,
@@ -38,7 +44,9 @@ pub fn Tally.rate(self, count: Int) -> F64 { F64(count) / (F64(@person_days) / 3
 
 pub fn Tally.turnover(self) -> Text { @percent(@departures) }
 
-pub fn Tally.apparent(self) -> Text { @percent(@departures + @transfers_out + @redrawn_out) }
+pub fn Tally.apparent(self) -> Text {
+  @percent(@departures + @other_exits + @transfers_out + @redrawn_out)
+}
 
 pub fn Tally.percent(self, count: Int) -> Text {
   if @person_days == 0 { return "–" }
@@ -136,7 +144,9 @@ pub fn tally(company: Company, question: Question) -> Tally {
         found.end += Int(is_present and day == last)
         was_in = inside[day - eve - 1][team]
         if day == until and is_final {
-          found.departures += Int(was_in and least <= served - 1 < below)
+          leaves = was_in and least <= served - 1 < below
+          found.departures += Int(leaves and not question.sets_aside(person))
+          found.other_exits += Int(leaves and question.sets_aside(person))
         } else if day > stint.from {
           found.aged_in += Int(was_in and served == least)
           found.aged_out += Int(was_in and served == below)
@@ -180,7 +190,13 @@ pub fn team_of(person: Person, day: Int) -> Team? {
 
 // Takes a day's events in the README's order. Each comes with where it leaves the person, and what
 // it's called if it brings them in or takes them out.
-fn turns(before: Team?, after: Team?, day: Int, is_redrawn: Bool) -> List<(Standing, Str, Str)> {
+fn turns(
+  before: Team?,
+  after: Team?,
+  day: Int,
+  is_redrawn: Bool,
+  is_set_aside: Bool,
+) -> List<(Standing, Str, Str)> {
   kept = if after is none { none } else { before }
   arrival = if before is none {
     "Hires"
@@ -191,8 +207,9 @@ fn turns(before: Team?, after: Team?, day: Int, is_redrawn: Bool) -> List<(Stand
   }
 
   going = if is_redrawn { "Redrawn out" } else { "Transfers out" }
+  exit = if is_set_aside { "Other exits" } else { "Departures" }
   [
-    (Standing { team: kept, chart_day: day - 1, service_day: day - 1 }, "", "Departures"),
+    (Standing { team: kept, chart_day: day - 1, service_day: day - 1 }, "", exit),
     (Standing { team: kept, chart_day: day - 1, service_day: day }, "Aged in", "Aged out"),
     (Standing { team: after, chart_day: day, service_day: day }, arrival, going),
   ]
@@ -219,7 +236,13 @@ pub fn listing(company: Company, question: Question) -> List<Text> {
       is_redrawn = was.team is some(one)
         and team is some(other)
         and change_sides([one, other], inside, day - eve)
-      for (now, joined, left) in turns(was.team, team, day, is_redrawn) {
+      for (now, joined, left) in turns(
+        was.team,
+        team,
+        day,
+        is_redrawn,
+        question.sets_aside(person),
+      ) {
         is_in = now.counts(inside[now.chart_day - eve], question, hired)
         if is_in != was.counts(inside[was.chart_day - eve], question, hired) {
           from = place(company, question, was) else "New hire"

@@ -5,6 +5,7 @@ import ./figures/monthly
 import ./invent/company { invent }
 import ./rules/bridge { Bridge }
 import ./rules/crossing { Flow }
+import ./rules/reasons { all_reasons }
 import ./rules/scope { Scope }
 import ./rules/units { Group }
 import ./selection { Run, Selection, all_bands, period_of, service_of }
@@ -34,8 +35,13 @@ pub live people = @invented.people
 pub live history = @invented.history
 pub live period = period_of(@months)
 
+// There are no other exits unless a reason is unticked.
+pub live listed_flows =
+  Flow.all.filter(flow => @scope_then.reasons != all_reasons or flow != :other_exit)
+
 // Nobody ages in or out unless a length of service is selected.
-pub live flows = Flow.all.filter(flow => @bands != all_bands or flow is not :aged_in | :aged_out)
+pub live flows =
+  @listed_flows.filter(flow => @bands != all_bands or flow is not :aged_in | :aged_out)
 
 pub live scope_then = Scope { history: @history, group: @group, service: service_of(@bands) }
 pub live scope_today = Scope { ..@scope_then, history: @history.restated() }

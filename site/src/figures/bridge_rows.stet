@@ -18,6 +18,7 @@ pub data Row {
   redrawn_in: Int,
   aged_in: Int,
   departure: Int,
+  other_exit: Int,
   transfer_out: Int,
   redrawn_out: Int,
   aged_out: Int,
@@ -36,6 +37,7 @@ spec fn column(shown: Row, flow: Flow) -> Int {
     :redrawn_in => shown.redrawn_in
     :aged_in => shown.aged_in
     :departure => shown.departure
+    :other_exit => shown.other_exit
     :transfer_out => shown.transfer_out
     :redrawn_out => shown.redrawn_out
     :aged_out => shown.aged_out
@@ -55,6 +57,7 @@ fn counted(label: Str, start: Int, end: Int, count: fn(Flow) -> Int) -> Row {
     redrawn_in: count(:redrawn_in),
     aged_in: count(:aged_in),
     departure: -count(:departure),
+    other_exit: -count(:other_exit),
     transfer_out: -count(:transfer_out),
     redrawn_out: -count(:redrawn_out),
     aged_out: -count(:aged_out),

@@ -29,6 +29,7 @@ spec fn leavers_in(counts: [Int]) -> Int {
   require counts.size == Flow.all.size
 
   counts[Int(Flow.departure)]
+    + counts[Int(Flow.other_exit)]
     + counts[Int(Flow.transfer_out)]
     + counts[Int(Flow.redrawn_out)]
     + counts[Int(Flow.aged_out)]
@@ -62,13 +63,14 @@ pub fn Bridge.new(scope: Scope, people: [Person], period: Period) -> Bridge {
 
 pub fn Bridge.count(self, flow: Flow) -> Int { @counts[Int(flow)] }
 
-// Turnover counts only the people who left the company.
+// Turnover counts only the people who left the company for a ticked reason.
 pub fn Bridge.turnover(self) -> Rate? { yearly_rate(@count(:departure), @person_days) }
 
 // What turnover would seem to be to someone who took every name that left the group for a
 // departure.
 pub fn Bridge.apparent_turnover(self) -> Rate? {
-  yearly_rate(@count(:departure) + @count(:transfer_out) + @count(:redrawn_out), @person_days)
+  exits = @count(:departure) + @count(:other_exit)
+  yearly_rate(exits + @count(:transfer_out) + @count(:redrawn_out), @person_days)
 }
 
 // Each crossing changes the headcount from its own day to the end of the period.
@@ -92,6 +94,7 @@ proof fn net_by_flow(crossings: [Crossing]) {
       + count_of(crossings, :redrawn_in)
       + count_of(crossings, :aged_in)
       - count_of(crossings, :departure)
+      - count_of(crossings, :other_exit)
       - count_of(crossings, :transfer_out)
       - count_of(crossings, :redrawn_out)
       - count_of(crossings, :aged_out)

@@ -11,13 +11,13 @@ pub table Flow | label: Str      | sign: Int {
   redrawn_in   | "Redrawn in"    | 1
   aged_in      | "Aged in"       | 1
   departure    | "Departures"    | -1
+  other_exit   | "Other exits"   | -1
   transfer_out | "Transfers out" | -1
   redrawn_out  | "Redrawn out"   | -1
   aged_out     | "Aged out"      | -1
 }
 
-// `from` is none for a hire, and `to` for a departure. They're the same when someone ages in or
-// out.
+// `from` is none for a hire, and `to` for an exit. They're the same when someone ages in or out.
 pub data Crossing { person_id: Int, day: Day, flow: Flow, from: Team?, to: Team? }
 
 pub spec fn net(crossings: [Crossing]) -> Int { crossings.sum(crossing => crossing.flow.sign) }
@@ -49,7 +49,8 @@ pub spec fn happens(flow: Flow, scope: Scope, person: Person, eve: Day, day: Day
   serves = scope.has_service(person, day)
   match flow {
     :hire => before is none and scope.counts(person, day)
-    :departure => after is none and scope.counts(person, eve)
+    :departure => after is none and scope.counts(person, eve) and scope.has_reason(person)
+    :other_exit => after is none and scope.counts(person, eve) and not scope.has_reason(person)
     :aged_in => before is some(team)
       and after is not none
       and scope.has_team(team, eve)
@@ -128,7 +129,8 @@ pub fn crossings_on(scope: Scope, person: Person, day: Day) -> List<Crossing> {
       found.push(Crossing { person_id, day, flow: :hire, from: none, to })
     }
     (some(from), none) => if served and scope.has_team(from, eve) {
-      found.push(Crossing { person_id, day, flow: :departure, from, to: none })
+      flow: Flow = if scope.has_reason(person) { :departure } else { :other_exit }
+      found.push(Crossing { person_id, day, flow, from, to: none })
     }
     (some(from), some(to)) => {
       was_inside = scope.has_team(from, eve)

@@ -25,7 +25,7 @@ pub proof fn each_level_adds_up_to_the_company(
   require scope.group == :company and is_a_level(level) and eve <= last
   claim level.sum(group => Scope { ..scope, group }.headcount(people, last))
     == scope.headcount(people, last)
-  claim every flow in [Flow.hire, :departure, :aged_in, :aged_out] {
+  claim every flow in [Flow.hire, :departure, :other_exit, :aged_in, :aged_out] {
     pooled(flow, scope, level, people, eve, last) == total_times(flow, scope, people, eve, last)
   }
 
@@ -41,6 +41,7 @@ pub proof fn each_level_adds_up_to_the_company(
   headcounts_add_up(scope, level, people, last)
   flows_add_up(:hire, scope, level, people, eve, last)
   flows_add_up(:departure, scope, level, people, eve, last)
+  flows_add_up(:other_exit, scope, level, people, eve, last)
   flows_add_up(:aged_in, scope, level, people, eve, last)
   flows_add_up(:aged_out, scope, level, people, eve, last)
   flows_add_up(:transfer_in, scope, level, people, eve, last)
@@ -151,6 +152,7 @@ pub proof fn only_those_who_come_or_go_are_counted(
 pub proof fn nobody_who_stays_is_a_departure(scope: Scope, person: Person, eve: Day, day: Day) {
   require eve < day and person.latest().until is none
   claim not happens(:departure, scope, person, eve, day)
+  claim not happens(:other_exit, scope, person, eve, day)
 
   if person.stints.find_where(stint => stint.has(eve)) is some(at) { stays_on(person, at, day) }
 }

@@ -53,7 +53,7 @@ fn stage(scope: Scope, count: Size) -> Scope {
 }
 
 spec fn have_same_teams(one: Scope, other: Scope, eve: Day, last: Day) -> Bool {
-  one.service == other.service and every day in eve..=last {
+  one.service == other.service and one.reasons == other.reasons and every day in eve..=last {
     every team: Team { one.has_team(team, day) == other.has_team(team, day) }
   }
 }

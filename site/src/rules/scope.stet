@@ -1,12 +1,18 @@
 // Who is being counted: the people in one group, under one history of charts, with some length of
-// service.
+// service. The reasons don't change who that is, but say which of their exits are departures.
 import ./calendar { Day }
 import ./history { History }
 import ./person { Person }
+import ./reasons { Reasons, all_reasons }
 import ./service { Service }
 import ./units { Department, Group, Team }
 
-pub data Scope { history: History, group: Group, service: Service = Service {} }
+pub data Scope {
+  history: History,
+  group: Group,
+  service: Service = Service {},
+  reasons: Reasons = all_reasons,
+}
 
 pub fn Scope.has_team(self, team: Team, day: Day) -> Bool {
   @history.chart_on(day).contains(@group, team)
@@ -14,6 +20,10 @@ pub fn Scope.has_team(self, team: Team, day: Day) -> Bool {
 
 pub fn Scope.has_service(self, person: Person, day: Day) -> Bool {
   @service.has(day - person.hired())
+}
+
+pub fn Scope.has_reason(self, person: Person) -> Bool {
+  person.reason_for_leaving is some(reason) and @reasons.has(reason)
 }
 
 pub fn Scope.counts(self, person: Person, day: Day) -> Bool {

@@ -3,13 +3,12 @@ import icons { Icon }
 import extra/data_table { DataTable, FilterOption, Query }
 import ../figures/people_rows
 import ../rules/calendar
-import ../rules/crossing { Flow }
 import ../state
 import ./career_dialog { CareerDialog }
 
 pub view PeopleTable(edit query: Query) {
   var opened: Int? = none
-  live flows = Flow.all.map(flow => FilterOption { value: flow.name, label: flow.label })
+  live flows = state.listed_flows.map(flow => FilterOption { value: flow.name, label: flow.label })
   live columns = [
     data_table.column("name", "Name"),
     data_table.column("person_id", "Id"),
