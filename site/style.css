@@ -10,6 +10,7 @@
 
   --hire: light-dark(#2f9470, #4cbb92);
   --departure: light-dark(#d4503f, #ee7767);
+  --other-exit: light-dark(#8a4a68, #c78fae);
   --transfer: light-dark(#4a8fd0, #69a9e6);
   --redrawn: light-dark(#dd9a1c, #eab545);
   --aged: light-dark(#a39d94, #7f7a73);
@@ -39,6 +40,7 @@ main.restated { --basis: var(--primary-text); --other-basis: light-dark(#37414f,
 
 .flow-hire { --fill: var(--hire); }
 .flow-departure { --fill: var(--departure); }
+.flow-other_exit { --fill: var(--other-exit); }
 .flow-transfer_in, .flow-transfer_out { --fill: var(--transfer); }
 .flow-aged_in, .flow-aged_out { --fill: var(--aged); }
 

@@ -1,5 +1,7 @@
 // All that the analyst has chosen, and how it's written in the page's address.
 import ./rules/calendar { Period }
+import ./rules/person { Reason }
+import ./rules/reasons { Reasons, all_reasons }
 import ./rules/service { Band, Service }
 import ./rules/units { Group, all_groups }
 
@@ -25,6 +27,7 @@ pub data Selection {
   months: Run = Run { first: 12, last: 35 },
   bands: Run = all_bands,
   is_restated: Bool = false,
+  reasons: Reasons = all_reasons,
 }
 
 pub fn period_of(months: Run) -> Period { calendar.months(months.first, months.last) }
@@ -40,7 +43,16 @@ pub fn Selection.address(self) -> Href {
   months = "{@months.first}-{@months.last}"
   bands = "{@bands.first}-{@bands.last}"
   chart = if @is_restated { "today" } else { "then" }
-  "?company={@seed}&group={@group.label()}&months={months}&service={bands}&chart={chart}"
+  rest: Href =
+    "?company={@seed}&group={@group.label()}&months={months}&service={bands}&chart={chart}"
+
+  // Each word has a hole of its own, since a comma inside one would be written as %2C.
+  match @reasons.list().map(reason => reason.word) {
+    [first] => "{rest}&reasons={first}"
+    [first, second] => "{rest}&reasons={first},{second}"
+    [first, second, third] => "{rest}&reasons={first},{second},{third}"
+    else => rest
+  }
 }
 
 // An address can be typed by hand, so any part of it that makes no sense gets its default.
@@ -53,7 +65,14 @@ pub fn Selection.from_address(query: fn(Str) -> Text?) -> Selection {
     months: read_run(query("months"), all_months) else usual.months,
     bands: read_run(query("service"), all_bands) else usual.bands,
     is_restated: query("chart") == "today",
+    reasons: read_reasons(query("reasons")) else usual.reasons,
   }
+}
+
+fn read_reasons(text: Text?) -> Reasons? {
+  written = try text
+  words = written.split(',').list()
+  Reasons.from_list(Reason.all.filter(reason => words.has(reason.word)))
 }
 
 fn read_seed(text: Text?) -> u32? { u32.of(try text?.to_int()) }

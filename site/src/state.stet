@@ -28,6 +28,8 @@ pub live group = @shown.group
 pub live months = @shown.months
 pub live bands = @shown.bands
 pub live is_restated = @shown.is_restated
+pub live ticked = @shown.reasons
+pub live has_other_exits = @ticked != all_reasons
 
 live invented = invent(@seed)
 pub live company_name = @invented.name
@@ -37,13 +39,13 @@ pub live period = period_of(@months)
 
 // There are no other exits unless a reason is unticked.
 pub live listed_flows =
-  Flow.all.filter(flow => @scope_then.reasons != all_reasons or flow != :other_exit)
+  Flow.all.filter(flow => @has_other_exits or flow != :other_exit)
 
 // Nobody ages in or out unless a length of service is selected.
 pub live flows =
   @listed_flows.filter(flow => @bands != all_bands or flow is not :aged_in | :aged_out)
 
-pub live scope_then = Scope { history: @history, group: @group, service: service_of(@bands) }
+pub live scope_then = Scope { history: @history, group: @group, service: service_of(@bands), reasons: @ticked }
 pub live scope_today = Scope { ..@scope_then, history: @history.restated() }
 pub live bridge_then = Bridge(@scope_then, @people, @period)
 pub live bridge_today = Bridge(@scope_today, @people, @period)

@@ -9,11 +9,12 @@ pub fn Stint.has(self, day: Day) -> Bool {
   @from <= day and not (@until is some(until) and until <= day)
 }
 
-pub table Reason | label: Str {
-  resigned       | "Resigned"
-  dismissed      | "Dismissed"
-  laid_off       | "Laid off"
-  retired        | "Retired"
+// `word` is how a reason is written in the page's address.
+pub table Reason | label: Str | word: Str {
+  resigned       | "Resigned" | "resigned"
+  dismissed      | "Dismissed" | "dismissed"
+  laid_off       | "Laid off" | "laid-off"
+  retired        | "Retired" | "retired"
 }
 
 pub type Person {

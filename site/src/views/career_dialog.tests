@@ -47,3 +47,23 @@ test "aging comes before a move on the same day" {
   expect tab.texts(css("dialog li:has(.swatch) small"))
     == ["Corporate › Legal › Contracts", "Corporate › Personnel › Payroll"]
 }
+
+const layoff = "/?group=Factory&months=24-26&service=1-2&reasons=resigned,retired"
+
+test "an unticked layoff is another exit in a career, as it is in the list and the CSV" {
+  tab = open_career("Leila Ortiz", layoff)
+  expect tab.texts(css("dialog h2")) == ["Leila Ortiz Id 1363"]
+  expect steps(tab)[1..] == ["11 Mar 2024: Aged in", "15 Mar 2024: Other exits"]
+  tab.click("Close")
+  expect tab.texts(css("#details tbody tr > :is(:nth-child(3), :nth-child(4))"))
+    == ["11 Mar 2024", "Aged in", "15 Mar 2024", "Other exits"]
+  tab.click("Download CSV")
+  expect tab.downloads()[0].text().lines()[1..].map(line => line.split(',').list()[..4].join(","))
+    == ["1363,Leila Ortiz,2024-03-11,Aged in", "1363,Leila Ortiz,2024-03-15,Other exits"]
+}
+
+test "a layoff isn't counted at all once the person has aged out" {
+  tab = open_career("Ida Ortiz", layoff)
+  expect tab.texts(css("dialog h2")) == ["Ida Ortiz Id 1053"]
+  expect steps(tab).reversed()[..2] == ["15 Mar 2024: Not counted", "2 Mar 2024: Aged out"]
+}

@@ -5,6 +5,7 @@ import ../invent/company { Company, invent }
 import ../roll_call {
   Question, Tally, first_day_of, listing, minus, plus, seats_on, tally, team_of,
 }
+import ../rules/person { Reason }
 import ./drawn { expect_column }
 
 with test_tabs
@@ -17,6 +18,7 @@ data Visit {
   months: (Int, Int),
   bands: (Int, Int) = (0, 6),
   is_restated: Bool = false,
+  reasons: Text = "resigned,dismissed,laid-off,retired",
 }
 
 // These have the changes that the first company lacks, and the ones that depend on their order.
@@ -30,17 +32,26 @@ const visits: List<Visit> = [
   // Legal merges into Finance.
   Visit { seed: 6, group: "Finance", months: (0, 11), bands: (3, 6) },
   Visit { seed: 4_294_967_295, group: "Operations", months: (0, 0), is_restated: true },
+  Visit {
+    seed: 1,
+    group: "Operations",
+    months: (14, 45),
+    bands: (0, 4),
+    reasons: "dismissed,laid-off",
+  },
+  Visit { seed: 4, group: "Technology", months: (20, 33), is_restated: true, reasons: "resigned" },
 ]
 
 fn Visit.open(self) -> BrowserTab {
   chart = if @is_restated { "today" } else { "then" }
   brushes = "months={@months.0}-{@months.1}&service={@bands.0}-{@bands.1}"
-  open_tab("/?company={@seed}&group={@group}&{brushes}&chart={chart}")
+  open_tab("/?company={@seed}&group={@group}&{brushes}&chart={chart}&reasons={@reasons}")
 }
 
 fn Visit.question(self) -> Question {
   days_served = (band_edges[@bands.0], band_edges[@bands.1 + 1])
-  Question { group: @group, months: @months, days_served, is_restated: @is_restated }
+  unticked = Reason.all.filter(reason => not @reasons.contains(reason.name.replace("_", "-")))
+  Question { group: @group, months: @months, days_served, is_restated: @is_restated, unticked }
 }
 
 test "the charts of other companies agree with the roll call" {
@@ -75,8 +86,9 @@ test "no figure is left over from the last company, going on or going Back" {
 fn lines_of(it: Tally, question: Question) -> List<Int> {
   shown = if question.days_served == (0, 99_999) { 3 } else { 4 }
   joiners = [it.start, it.hires, it.transfers_in, it.redrawn_in, it.aged_in]
-  leavers = [-it.departures, -it.transfers_out, -it.redrawn_out, -it.aged_out]
-  joiners[..=shown].list() + leavers[..shown] + [it.end]
+  var leavers = [-it.departures, -it.transfers_out, -it.redrawn_out, -it.aged_out][..shown].list()
+  if not question.unticked.is_empty() { leavers.insert(1, -it.other_exits) }
+  joiners[..=shown].list() + leavers + [it.end]
 }
 
 fn signed(count: Int) -> Text {
