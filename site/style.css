@@ -37,6 +37,7 @@ main.restated { --basis: var(--primary-text); --other-basis: light-dark(#37414f,
 
 /* A control that gets the focus is scrolled clear of the toolbar, which is tallest on a phone. */
 :where(main > :not(.toolbar) *) { scroll-margin-top: 11.5rem; }
+:where(.toolbar:has(.with-reasons) ~ * *) { scroll-margin-top: 13.7rem; }
 
 .flow-hire { --fill: var(--hire); }
 .flow-departure { --fill: var(--departure); }

@@ -38,8 +38,9 @@ test "once the pointer has left a chart, it reads as it would after a reload" {
 
 test "the toolbar never hides what has the focus" {
   set_time_limit(120s)
-  tab = open_tab("/?group=Customers")
-  tab.resize(each(360, 800, 1280), 600)
+  (width, reasons) = each((360, ""), (800, ""), (1280, ""), (360, "resigned"))
+  tab = open_tab("/?group=Customers&reasons={reasons}")
+  tab.resize(width, 600)
   tab.focus(css("#details tbody tr:last-child button"))
   while not tab.is_focused("See the causes") {
     tab.press("shift+tab")

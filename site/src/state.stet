@@ -100,6 +100,8 @@ pub fn select_months(run: Run) { show(Selection { ..@shown, months: run }) }
 
 pub fn select_bands(run: Run) { show(Selection { ..@shown, bands: run }) }
 
+pub fn tick_all_reasons() { show(Selection { ..@shown, reasons: all_reasons }) }
+
 // Shows everyone who was in a group in those months, on the charts of the time.
 pub fn look_back(chosen: Group, run: Run) {
   show(Selection { seed: @seed, group: chosen, months: run })

@@ -1,6 +1,7 @@
 import extra/data_table { Query }
 import widgets/tabs
 import ../rules/crossing { Flow }
+import ../state
 import ./parts_table { PartsTable }
 import ./people_table { PeopleTable }
 import ./reorgs_table { ReorgsTable }
@@ -15,6 +16,15 @@ const everyone = Query { page_size: 10 }
 
 var listing = Listing.groups
 var people_query = everyone
+
+// Back can tick all four reasons too, so this follows the state and not a button.
+task drop_other_exits_filter {
+  run while not state.has_other_exits
+
+  if @people_query.filter_values("flow").has(Flow.other_exit.name) {
+    @people_query = @people_query.with_filter("flow", Flow.other_exit.name, false)
+  }
+}
 
 pub fn list_people(flow: Flow) {
   @listing = :people

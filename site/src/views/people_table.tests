@@ -92,3 +92,41 @@ test "namesakes are told apart by their ids, which the search finds" {
   expect search(tab, "Anders Jensen").filter(row => row.ends_with("Hires")) == [first, second]
   expect search(tab, "1512") == [second]
 }
+
+// Returns the lines of the CSV for what's listed, without its headings.
+fn download(tab: test_tabs.BrowserTab) -> List<Text> {
+  tab.click("Download CSV")
+  latest = tab.downloads().last() else panic("nothing was downloaded")
+  latest.text().lines()[1..].map(line => Text(line))
+}
+
+fn offers_other_exits(tab: test_tabs.BrowserTab) -> Bool {
+  tab.click(css("#details button:not(th *)", showing: "Counted under"))
+  is_offered = tab.count(css("#details label", showing: "Other exits")) == 1
+  tab.press("escape")
+  is_offered
+}
+
+test "ticking all four reasons drops a filter for other exits, for good" {
+  tab = open_tab("/?group=Operations&reasons=resigned")
+  tab.click("Other exits: 64 people")
+  expect download(tab).map(line => line.contains(",Other exits,")) == List.filled(64, true)
+  expect offers_other_exits(tab)
+  tab.click("Count all four reasons")
+  expect download(tab).size == 235
+  expect not offers_other_exits(tab) and not tab.screen().contains("Other exits")
+  tab.back()
+  expect download(tab).size == 235
+}
+
+test "that filter is dropped by Forward too, while the list is out of sight, but no other is" {
+  (bar, listed) = each(("Other exits: 64 people", 235), ("Hires: 90 people", 90))
+  tab = open_tab("/?group=Operations&reasons=resigned")
+  tab.click("Count all four reasons")
+  tab.back()
+  tab.click(bar)
+  tab.click(role(:tab, "Groups inside"))
+  tab.forward()
+  tab.click(role(:tab, "Joiners and leavers"))
+  expect download(tab).size == listed
+}

@@ -32,6 +32,7 @@ nav [aria-current] { color: var(--foreground); font-weight: 700; }
 
 /* Its width doesn't depend on its words, or the toolbar could wrap in the middle of a drag. */
 .filters { flex: 1 0 23rem; min-width: 0; display: flex; justify-content: end; gap: 0.4rem; }
+.with-reasons { flex-basis: 40rem; }
 
 .filter {
   display: flex;
@@ -55,6 +56,8 @@ nav [aria-current] { color: var(--foreground); font-weight: 700; }
 @media (width <= 44rem) {
   .finder { flex: 1 0 7rem; }
   .filters { overflow-x: auto; }
+  .with-reasons { display: grid; grid-template-columns: auto 1fr; justify-items: start; }
+  .with-reasons .filter:last-child { grid-column: span 2; }
   .filter { gap: 0; font-size: 0.7rem; }
   nav { flex-basis: 100%; order: 1; }
   nav button { padding-inline: 0.25rem; font-size: 0.8rem; }

@@ -21,7 +21,7 @@ pub view Toolbar() {
         </button>
       }
     </nav>
-    <div class="filters">
+    <div class="filters" class.with-reasons={state.has_other_exits}>
       <Filter
         is_on={state.months != all_months}
         clear_label="Show all months"
@@ -36,6 +36,15 @@ pub view Toolbar() {
       >
         "Service: {service.bands_label(state.bands.first, state.bands.last)}"
       </Filter>
+      if state.has_other_exits {
+        <Filter
+          is_on={true}
+          clear_label="Count all four reasons"
+          on.clear={state.tick_all_reasons()}
+        >
+          "Reasons: {state.ticked.list().map(reason => reason.label).join(", ")}"
+        </Filter>
+      }
     </div>
     <label class="restate">
       <input

@@ -61,3 +61,24 @@ test "tabbing back up to the sunburst's buttons doesn't leave them under the too
   expect tab.is_focused("At end")
   expect not tab.bounding_box("At end").overlaps(tab.bounding_box(css(".toolbar")))
 }
+
+test "the toolbar names the ticked reasons, and its button ticks all four" {
+  tab = open_tab("/?service=2-3&reasons=retired,laid-off")
+  others: List<Text> = ["Jan 2023 – Dec 2024", "Service: 1 year to 3 years"]
+  expect tab.texts(css(".toolbar .filter")) == others + ["Reasons: Laid off, Retired"]
+  tab.click("Count all four reasons")
+  expect tab.texts(css(".toolbar .filter")) == others
+}
+
+test "the longest choice of reasons is in view, and covers nothing" {
+  set_time_limit(120s)
+  tab = open_tab("/?group=Key%20accounts&service=1-2&reasons=resigned,dismissed,laid-off")
+  for width in [360, 720, 1024, 1220, 1440] {
+    tab.resize(width, 800)
+    filters = tab.bounding_boxes(css(".toolbar .filter"))
+    expect filters[2].x + filters[2].width < F64(width)
+    for other in tab.bounding_boxes(css(".toolbar > :not(.filters)")) {
+      expect not filters.any(filter => filter.overlaps(other))
+    }
+  }
+}
