@@ -82,11 +82,13 @@ mark { padding: 0 0.25em; border-radius: 3px; background: var(--warning-soft); c
 /* A note keeps its room while it isn't needed, so the charts stay put under a brush. */
 .note.unneeded { visibility: hidden; }
 
+/* The middle row leaves the sunburst some slack, since its notes change under a brush. */
 .charts {
   display: grid;
   grid-template:
     "sunburst timeline service"
-    "sunburst bridge leavers" / minmax(0, 12fr) minmax(0, 14.5fr) minmax(0, 10.5fr);
+    "sunburst bridge leavers" minmax(13rem, 1fr)
+    "reasons bridge leavers" / minmax(0, 12fr) minmax(0, 14.5fr) minmax(0, 10.5fr);
   gap: 0.85rem;
 }
 
@@ -94,6 +96,7 @@ mark { padding: 0 0.25em; border-radius: 3px; background: var(--warning-soft); c
 #timeline { grid-area: timeline; }
 #service { grid-area: service; }
 #bridge { grid-area: bridge; }
+#reasons { grid-area: reasons; }
 #leavers { grid-area: leavers; }
 
 @media (width <= 76rem) {
@@ -101,12 +104,13 @@ mark { padding: 0 0.25em; border-radius: 3px; background: var(--warning-soft); c
     grid-template:
       "sunburst timeline"
       "sunburst bridge"
+      "reasons reasons"
       "service leavers" / minmax(0, 4fr) minmax(0, 5fr);
   }
 }
 
 @media (width <= 58rem) {
-  .charts { grid-template: "sunburst" "timeline" "bridge" "service" "leavers" / minmax(0, 1fr); }
+  .charts { grid-template: "sunburst" "timeline" "bridge" "reasons" "service" "leavers" / minmax(0, 1fr); }
 }
 
 /* A legend also reads out the figures under the pointer. */

@@ -5,6 +5,7 @@ import ./views/bridge_panel { BridgePanel }
 import ./views/details_panel { DetailsPanel }
 import ./views/headline { Headline }
 import ./views/method { Method }
+import ./views/reasons_panel { ReasonsPanel }
 import ./views/restatement_panel { RestatementPanel }
 import ./views/summary { Summary }
 import ./views/sunburst_panel { SunburstPanel }
@@ -22,6 +23,7 @@ view Page() {
       <SunburstPanel/>
       <TimelinePanel/>
       <BridgePanel/>
+      <ReasonsPanel/>
       <ServicePanel/>
       <LeaversPanel/>
     </div>

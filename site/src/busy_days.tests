@@ -8,11 +8,13 @@ import ./figures/monthly
 import ./figures/people_rows
 import ./figures/reorg_rows
 import ./figures/sunburst
+import ./figures/wording { percent }
 import ./invent/company { Company }
-import ./roll_call { Question, first_day_of, listing, seats_on, tally, team_of }
+import ./roll_call { Question, by_reason, first_day_of, listing, seats_on, tally, team_of }
 import ./rules/bridge { Bridge }
 import ./rules/calendar
 import ./rules/chart { Change }
+import ./rules/exits
 import ./rules/history { History }
 import ./rules/ledger
 import ./rules/person { Person, Reason }
@@ -113,6 +115,18 @@ test "a bridge's row, rates and all, agrees with the roll call" (asked: Case) {
     expect (row.aged_in, -row.aged_out) == (expected.aged_in, expected.aged_out)
     expect -row.other_exit == expected.other_exits
     expect ledger.moves_inside(scope, company.people, period) == expected.moves_inside
+  }
+}
+
+test "each reason's count and rate agree with the roll call" (asked: Case) {
+  company = busy_company(asked.seed)
+  period = calendar.months(asked.first, asked.last)
+  for group in groups {
+    scope = asked.scope(company, group)
+    base = Bridge(scope, company.people, period).person_days
+    found = exits.by_reason(scope, company.people, period, base)
+    expect found.map(it => "{it.count} {percent(it.rate)}")
+      == by_reason(company, asked.question(group))
   }
 }
 

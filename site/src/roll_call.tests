@@ -175,6 +175,14 @@ pub fn tally(company: Company, question: Question) -> Tally {
   found
 }
 
+// Each reason's count and rate, as they would be if it alone were ticked.
+pub fn by_reason(company: Company, question: Question) -> List<Text> {
+  Reason.all.map(reason => {
+    alone = tally(company, Question { ..question, unticked: Reason.all.filter(it => it != reason) })
+    "{alone.departures} {alone.turnover()}"
+  })
+}
+
 // A person at one point in a day: their team, and the days whose chart and service apply.
 data Standing { team: Team?, chart_day: Int, service_day: Int }
 

@@ -2,9 +2,12 @@
 import router
 import ./figures/finding
 import ./figures/monthly
+import ./figures/reason_rows
 import ./invent/company { invent }
 import ./rules/bridge { Bridge }
 import ./rules/crossing { Flow }
+import ./rules/exits
+import ./rules/person { Reason }
 import ./rules/reasons { all_reasons }
 import ./rules/scope { Scope }
 import ./rules/units { Group }
@@ -38,19 +41,26 @@ pub live history = @invented.history
 pub live period = period_of(@months)
 
 // There are no other exits unless a reason is unticked.
-pub live listed_flows =
-  Flow.all.filter(flow => @has_other_exits or flow != :other_exit)
+pub live listed_flows = Flow.all.filter(flow => @has_other_exits or flow != :other_exit)
 
 // Nobody ages in or out unless a length of service is selected.
 pub live flows =
   @listed_flows.filter(flow => @bands != all_bands or flow is not :aged_in | :aged_out)
 
-pub live scope_then = Scope { history: @history, group: @group, service: service_of(@bands), reasons: @ticked }
+pub live scope_then = Scope {
+  history: @history,
+  group: @group,
+  service: service_of(@bands),
+  reasons: @ticked,
+}
+
 pub live scope_today = Scope { ..@scope_then, history: @history.restated() }
 pub live bridge_then = Bridge(@scope_then, @people, @period)
 pub live bridge_today = Bridge(@scope_today, @people, @period)
 live months_then = monthly.by_month(@scope_then, @people)
 live months_today = monthly.by_month(@scope_today, @people)
+live by_reason_then = exits.by_reason(@scope_then, @people, @period, @bridge_then.person_days)
+live by_reason_today = exits.by_reason(@scope_today, @people, @period, @bridge_today.person_days)
 
 // The charts are drawn under the chart that the switch has chosen, and compared with the other.
 pub live shown_scope = if @is_restated { @scope_today } else { @scope_then }
@@ -59,8 +69,11 @@ pub live shown_bridge = if @is_restated { @bridge_today } else { @bridge_then }
 pub live other_bridge = if @is_restated { @bridge_then } else { @bridge_today }
 pub live shown_months = if @is_restated { @months_today } else { @months_then }
 pub live other_months = if @is_restated { @months_then } else { @months_today }
+live shown_by_reason = if @is_restated { @by_reason_today } else { @by_reason_then }
+live other_by_reason = if @is_restated { @by_reason_then } else { @by_reason_today }
 pub live shown_basis = basis_label(@is_restated)
 pub live other_basis = basis_label(not @is_restated)
+pub live by_reason = reason_rows.rows(@shown_by_reason, @other_by_reason)
 pub live parts = finding.parts(@shown_scope, @people, @period)
 
 pub live headline = if @group == :company {
@@ -99,6 +112,10 @@ pub fn set_restated(is_on: Bool) { show(Selection { ..@shown, is_restated: is_on
 pub fn select_months(run: Run) { show(Selection { ..@shown, months: run }) }
 
 pub fn select_bands(run: Run) { show(Selection { ..@shown, bands: run }) }
+
+pub fn toggle_reason(reason: Reason) {
+  if @ticked.toggled(reason) is some(next) { show(Selection { ..@shown, reasons: next }) }
+}
 
 pub fn tick_all_reasons() { show(Selection { ..@shown, reasons: all_reasons }) }
 

@@ -10,11 +10,11 @@ pub fn Stint.has(self, day: Day) -> Bool {
 }
 
 // `word` is how a reason is written in the page's address.
-pub table Reason | label: Str | word: Str {
-  resigned       | "Resigned" | "resigned"
+pub table Reason | label: Str  | word: Str {
+  resigned       | "Resigned"  | "resigned"
   dismissed      | "Dismissed" | "dismissed"
-  laid_off       | "Laid off" | "laid-off"
-  retired        | "Retired" | "retired"
+  laid_off       | "Laid off"  | "laid-off"
+  retired        | "Retired"   | "retired"
 }
 
 pub type Person {

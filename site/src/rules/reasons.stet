@@ -31,3 +31,13 @@ pub fn Reasons.from_list(ticked: [Reason]) -> Reasons? {
     retired: ticked.has(:retired),
   }
 }
+
+// Ticks or unticks one reason. Returns none if it's the last that's ticked.
+pub fn Reasons.toggled(self, reason: Reason) -> Reasons? {
+  claim (result is none) == every other: Reason { @has(other) == (other == reason) }
+  claim if result is some(next) {
+    every other: Reason { (next.has(other) == @has(other)) == (other != reason) }
+  }
+
+  Reasons.from_list(Reason.all.filter(it => if it == reason { not @has(it) } else { @has(it) }))
+}

@@ -3,7 +3,7 @@ import test_tabs { BrowserTab, css, open_tab, role }
 import time
 import ../invent/company { Company, invent }
 import ../roll_call {
-  Question, Tally, first_day_of, listing, minus, plus, seats_on, tally, team_of,
+  Question, Tally, by_reason, first_day_of, listing, minus, plus, seats_on, tally, team_of,
 }
 import ../rules/person { Reason }
 import ./drawn { expect_column }
@@ -60,6 +60,7 @@ test "the charts of other companies agree with the roll call" {
   (tab, company) = (visit.open(), invent(visit.seed))
   expect_figures(tab, company, visit.question())
   expect_bands(tab, company, visit.question())
+  expect_reasons(tab, company, visit.question())
 }
 
 test "the tables of other companies agree with the roll call" {
@@ -120,6 +121,13 @@ fn expect_bands(tab: BrowserTab, company: Company, question: Question) {
     days_served = (band_edges[band], band_edges[band + 1])
     expect_column(tab, "#service", band, company, Question { ..question, days_served })
   }
+}
+
+fn expect_reasons(tab: BrowserTab, company: Company, question: Question) {
+  rows = tab.texts(css("#reasons tbody tr > *")).chunks(4).map(cells => cells.list())
+  expect rows.map(cells => "{cells[1]} {cells[2]}") == by_reason(company, question)
+  expect rows.map(cells => cells[3])
+    == by_reason(company, Question { ..question, is_restated: not question.is_restated })
 }
 
 fn expect_shares(tab: BrowserTab, company: Company, question: Question) {

@@ -110,8 +110,8 @@ test "marked rates sort among the others by their numbers" {
 test "no chart moves or changes size when a drag brings in the lines that explain marks" {
   set_time_limit(120s)
   tab = open_tab("/?group=Field&months=0-47")
-  charts = css(".charts :is(.panel, .plot, .rings, .waterfall)")
-  notes = css(":is(#summary-note, #service, #leavers) .small-base-note")
+  charts = css(".charts :is(.panel, .plot, .rings, .waterfall, .track)")
+  notes = css(":is(#summary-note, #service, #leavers, #reasons) .small-base-note")
   for width in [1440, 1024, 360] {
     tab.resize(width, 900)
     point_at_cell(tab, "#timeline", 50, 60)
@@ -119,7 +119,7 @@ test "no chart moves or changes size when a drag brings in the lines that explai
     expect tab.count(notes) == 0 and not tab.screen().contains("Small base")
     tab.pointer_down()
     for month in [51, 50] { point_at_cell(tab, "#timeline", month, 60) }
-    expect tab.count(notes) == 3 and tab.screen().contains("Small base")
+    expect tab.count(notes) == 4 and tab.screen().contains("Small base")
     expect tab.bounding_boxes(charts) == before
     tab.press("escape")
     tab.pointer_up()

@@ -1,0 +1,81 @@
+import extra/data_table
+import ../figures/axis { Axis }
+import ../figures/reason_rows { Row }
+import ../figures/wording { is_marked, unmarked }
+import ../rules/person { Reason }
+import ../state
+import ./small_base { Marked, SmallBaseMark, SmallBaseNote }
+
+pub view ReasonsPanel() {
+  live rows = state.by_reason
+  live peak = max(@rows.map(row => max(row.count, row.other_count)).max() else 0, 1)
+  live columns = [
+    data_table.column("reason", "Reason", sortable: false),
+    data_table.column("count", "People", sortable: false),
+    data_table.column("rate", "Per year", sortable: false, numeric: true),
+    data_table.column("other_count", state.other_basis, sortable: false),
+  ]
+  live table = data_table.table(@rows, row => row.reason.name, @columns)
+
+  <section class="panel" id="reasons">
+    <header>
+      <h2>"Why people left"</h2>
+      <p>"Turnover counts the ticked reasons."</p>
+    </header>
+    <data_table.Table table={@table} label="Why people left" cards={false}>
+      view cell(row, field) {
+        match field {
+          "reason" => <Tick reason={row.reason}/>
+          "count" => <Count row={row} scale={Axis { step: @peak, top: @peak }}/>
+          "rate" => <span class="rate"><Marked text={row.rate}/></span>
+          else => <span class="other">
+            <Compared shown={row.count.with_commas()} other={row.other_count.with_commas()}/>
+            " "
+            <span class="rate"><Compared shown={row.rate} other={row.other_rate}/></span>
+          </span>
+        }
+      }
+    </data_table.Table>
+    <SmallBaseNote figures={@rows.flat_map(row => [row.rate, row.other_rate])}/>
+  </section>
+}
+
+view Tick(reason: Reason) {
+  <label>
+    <input
+      type="checkbox"
+      checked={state.ticked.has(reason)}
+      disabled={state.ticked.toggled(reason) is none}
+      on.change={state.toggle_reason(reason)}
+    />
+    {reason.label}
+  </label>
+}
+
+// A bar has the color of the line of the bridge that its people are on.
+view Count(row: Row, scale: Axis) {
+  live color: Literal = if state.ticked.has(row.reason) {
+    "flow-departure"
+  } else {
+    "flow-other_exit"
+  }
+
+  <span class="count">
+    <span class="track">
+      <span class="bar {@color}" style.width="{scale.height(F64(row.count))}%"></span>
+    </span>
+    <b>{row.count.with_commas()}</b>
+  </span>
+}
+
+// Draws the other chart's figure. Only a figure that differs is amber, and never its mark.
+view Compared(shown: Str, other: Str) {
+  live figure = unmarked(other)
+
+  if @figure == unmarked(shown) {
+    <span class="same">{@figure}</span>
+  } else {
+    <mark>{@figure}</mark>
+  }
+  if is_marked(other) { <SmallBaseMark/> }
+}
