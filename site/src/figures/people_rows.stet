@@ -6,17 +6,19 @@ import ../rules/calendar { Day, Period }
 import ../rules/crossing { Crossing, Flow }
 import ../rules/history { History }
 import ../rules/ledger
-import ../rules/person { Person, are_numbered }
+import ../rules/person { Person, Reason, are_numbered }
 import ../rules/scope { Scope }
 import ../rules/units { Team }
 
 pub type Years = Decimal(1)
 
+// Only an exit's row has a `reason`, and not the other rows of the person who left.
 pub data Row {
   person_id: Int,
   name: Text,
   date: time.Date,
   flow: Flow,
+  reason: Reason?,
   from: Text,
   to: Text,
   years: Years,
@@ -54,6 +56,7 @@ fn row(crossing: Crossing, person: Person, history: History) -> Row {
     name: person.name,
     date: calendar.date_of(day),
     flow: crossing.flow,
+    reason: if crossing.flow is :departure | :other_exit { person.reason_for_leaving } else { none },
     from: crossing.from.map(team => place(history, team, eve)) else "New hire",
     to: crossing.to.map(team => place(history, team, to_day)) else exit_label(person),
     years: Years.from_float(years, :half_even) else panic("nobody serves for that long"),

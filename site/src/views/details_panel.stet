@@ -1,6 +1,7 @@
 import extra/data_table { Query }
 import widgets/tabs
 import ../rules/crossing { Flow }
+import ../rules/person { Reason }
 import ../state
 import ./parts_table { PartsTable }
 import ./people_table { PeopleTable }
@@ -26,9 +27,13 @@ task drop_other_exits_filter {
   }
 }
 
-pub fn list_people(flow: Flow) {
+pub fn list_people(flow: Flow) { list_only("flow", flow.name) }
+
+pub fn list_exits(reason: Reason) { list_only("reason", reason.name) }
+
+fn list_only(field: Str, value: Str) {
   @listing = :people
-  @people_query = everyone.with_filter_value("flow", flow.name)
+  @people_query = everyone.with_filter_value(field, value)
   Window.focus("details")
   Window.scroll_into_view("details")
 }

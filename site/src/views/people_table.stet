@@ -3,17 +3,21 @@ import icons { Icon }
 import extra/data_table { DataTable, FilterOption, Query }
 import ../figures/people_rows
 import ../rules/calendar
+import ../rules/person { Reason }
 import ../state
 import ./career_dialog { CareerDialog }
 
 pub view PeopleTable(edit query: Query) {
   var opened: Int? = none
   live flows = state.listed_flows.map(flow => FilterOption { value: flow.name, label: flow.label })
+  live reasons = Reason.all.map(reason => FilterOption { value: reason.name, label: reason.label })
   live columns = [
     data_table.column("name", "Name"),
     data_table.column("person_id", "Id"),
     data_table.column("date", "Date"),
     data_table.column("flow", "Counted under", options: @flows),
+    // This one is here for its filter, since "To" already shows an exit's reason.
+    data_table.column("reason", "Reason", options: @reasons, hidden: true, searchable: false),
     data_table.column("from", "From", cell_class: "wrap"),
     data_table.column("to", "To", cell_class: "wrap"),
     data_table.column("years", "Years of service"),

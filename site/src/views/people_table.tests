@@ -130,3 +130,30 @@ test "that filter is dropped by Forward too, while the list is out of sight, but
   tab.click(role(:tab, "Joiners and leavers"))
   expect download(tab).size == listed
 }
+
+test "a reason's count lists just its people, whether or not it's ticked" {
+  (reasons, line) = each(("", "Departures"), ("resigned", "Other exits"))
+  tab = open_tab("/?group=Operations&reasons={reasons}")
+  tab.click("Hires: 90 people")
+  tab.click("Laid off: 43 people")
+  expect tab.texts(css("#details tbody tr > :nth-child(3)")) == List.filled(10, Text("15 Mar 2024"))
+  saved = download(tab)
+  expect saved.size == 43
+  expect saved.all(it => it.contains(",2024-03-15,{line},") and it.contains(",Laid off,"))
+  expect tab.downloads()[0]
+    .text()
+    .lines()[0]
+    .ends_with("Id,Name,Date,Counted under,From,To,Years of service")
+  for (button, count) in [("Resigned", 51), ("Dismissed", 18), ("Retired", 3), ("Hires", 90)] {
+    tab.click("{button}: {count} people")
+    expect download(tab).size == count
+  }
+}
+
+test "a count of nobody lists nobody, until the filter is reset" {
+  tab = open_tab("/?months=12-23")
+  tab.click("Laid off: 0 people")
+  expect download(tab).is_empty()
+  tab.click("Reset")
+  expect tab.count(css("#details tbody .swatch")) == 10
+}

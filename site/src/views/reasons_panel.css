@@ -15,7 +15,8 @@ label { width: max-content; margin: 0 0 0 0.3rem; color: var(--foreground); font
 .same { padding-inline: 0.25em; }
 
 .count { display: flex; align-items: center; justify-content: end; gap: 0.2rem; width: 100%; min-height: 1.75rem; }
-.count b { min-width: 3ch; text-align: right; }
+.count:hover .track { background: color-mix(in srgb, var(--basis) 7%, transparent); }
+.count b { min-width: 3ch; color: var(--primary-text); text-decoration: underline; text-underline-offset: 3px; text-align: right; }
 .track { flex: 1; height: 1.05rem; }
 .bar { display: block; min-width: 1px; height: 100%; border-radius: 2px; background: var(--fill); transition: width var(--glide); }
 

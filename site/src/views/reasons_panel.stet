@@ -4,6 +4,7 @@ import ../figures/reason_rows { Row }
 import ../figures/wording { is_marked, unmarked }
 import ../rules/person { Reason }
 import ../state
+import ./details_panel
 import ./small_base { Marked, SmallBaseMark, SmallBaseNote }
 
 pub view ReasonsPanel() {
@@ -20,7 +21,7 @@ pub view ReasonsPanel() {
   <section class="panel" id="reasons">
     <header>
       <h2>"Why people left"</h2>
-      <p>"Turnover counts the ticked reasons."</p>
+      <p>"Turnover counts the ticked reasons. Choose a count for names."</p>
     </header>
     <data_table.Table table={@table} label="Why people left" cards={false}>
       view cell(row, field) {
@@ -60,12 +61,16 @@ view Count(row: Row, scale: Axis) {
     "flow-other_exit"
   }
 
-  <span class="count">
+  <button
+    class="count plain"
+    aria-label="{row.reason.label}: {wording.people(row.count)}"
+    on.click={details_panel.list_exits(row.reason)}
+  >
     <span class="track">
       <span class="bar {@color}" style.width="{scale.height(F64(row.count))}%"></span>
     </span>
     <b>{row.count.with_commas()}</b>
-  </span>
+  </button>
 }
 
 // Draws the other chart's figure. Only a figure that differs is amber, and never its mark.
