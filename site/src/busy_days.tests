@@ -6,6 +6,7 @@ import ./figures/career
 import ./figures/finding
 import ./figures/monthly
 import ./figures/people_rows
+import ./figures/reason_rows
 import ./figures/reorg_rows
 import ./figures/sunburst
 import ./figures/wording { percent }
@@ -279,10 +280,41 @@ test "the headline says that the charts read the same exactly when their rows do
     bridges = both.map(it => Bridge(it.scope(company, group), company.people, period))
     rows = both.map(it => {
       counted = tally(company, it.question(group))
-      (counted.table_row("Row"), counted.aged_in, counted.aged_out, counted.other_exits)
+      (
+        counted.table_row("Row"),
+        counted.aged_in,
+        counted.aged_out,
+        counted.other_exits,
+        by_reason(company, it.question(group)),
+      )
     })
 
-    said = finding.about_group(group, company.history, bridges[0], bridges[1]).words
+    sides = [0, 1].map(
+      at => exits.by_reason(
+        both[at].scope(company, group),
+        company.people,
+        period,
+        bridges[at].person_days,
+      )
+    )
+    panel = reason_rows.rows(sides[0], sides[1])
+    said = finding.about_group(group, company.history, bridges[0], bridges[1], panel).words
     expect said.contains("reads the same") == (rows[0] == rows[1])
   }
+}
+
+test "the company's headline names the division that the roll call puts highest" (asked: Case) {
+  company = busy_company(asked.seed)
+  var expected = "No division", highest = -1.0
+  for group in ["Commercial", "Corporate", "Customers", "Operations", "Technology"] {
+    it = tally(company, Question { ..asked.question(:company), group })
+    if it.person_days > 0 and it.rate(it.departures) > highest + 0.000_001 {
+      (expected, highest) = ("The {group} division", it.rate(it.departures))
+    }
+  }
+
+  if tally(company, asked.question(:company)).departures == 0 { expected = "Nobody" }
+  period = calendar.months(asked.first, asked.last)
+  divisions = finding.parts(asked.scope(company, :company), company.people, period)
+  expect finding.about_ticked_reasons(divisions, asked.reasons).words.starts_with(expected)
 }

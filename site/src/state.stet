@@ -76,10 +76,12 @@ pub live other_basis = basis_label(not @is_restated)
 pub live by_reason = reason_rows.rows(@shown_by_reason, @other_by_reason)
 pub live parts = finding.parts(@shown_scope, @people, @period)
 
-pub live headline = if @group == :company {
+pub live headline = if @group == :company and @has_other_exits {
+  finding.about_ticked_reasons(@parts, @ticked)
+} else if @group == :company {
   finding.about_company(@parts)
 } else {
-  finding.about_group(@group, @history, @bridge_then, @bridge_today)
+  finding.about_group(@group, @history, @bridge_then, @bridge_today, @by_reason)
 }
 
 // The sunburst and the trail picture one day, at one end of the selected months.

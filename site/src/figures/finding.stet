@@ -3,9 +3,11 @@ import ../rules/bridge { Bridge }
 import ../rules/calendar { Period }
 import ../rules/history { History }
 import ../rules/person { Person }
+import ../rules/reasons { Reasons }
 import ../rules/scope { Scope }
 import ../rules/units { Group }
 import ./bridge_rows { read_the_same }
+import ./reason_rows
 import ./wording { percent, unmarked }
 
 pub data Part { group: Group, bridge: Bridge }
@@ -40,7 +42,40 @@ fn overstatement(bridge: Bridge) -> Int {
   (10.0 * (apparent.percent - real.percent)).to_int_clamped()
 }
 
-pub fn about_group(group: Group, history: History, then: Bridge, today: Bridge) -> Finding {
+// The company's headline while a reason is unticked, when it's no longer true that the rest
+// transfer.
+pub fn about_ticked_reasons(divisions: [Part], ticked: Reasons) -> Finding {
+  these = if ticked.list().size == 1 { "that reason" } else { "those reasons" }
+  if divisions.all(it => it.bridge.count(:departure) == 0) {
+    return Finding { words: "Nobody in this selection left for {these}." }
+  }
+
+  // Someone who leaves on the first of the selected days adds no person-days.
+  part = highest_turnover(divisions)
+    else return Finding { words: "No division has a turnover rate for this selection." }
+  words = "The {part.group.label()} division has the highest turnover for {these}, at {percent(part.bridge.turnover())}."
+  Finding { words, lead: Lead.group(part.group) }
+}
+
+fn highest_turnover(divisions: [Part]) -> Part? {
+  rated = divisions.filter(it => it.bridge.person_days > 0)
+  rated.first_where(part => not rated.any(other => other.is_ahead_of(part)))
+}
+
+// The rates are compared as fractions, so nothing is rounded.
+fn Part.is_ahead_of(self, other: Part) -> Bool {
+  mine = @bridge.count(:departure) * other.bridge.person_days
+  theirs = other.bridge.count(:departure) * @bridge.person_days
+  mine > theirs or (mine == theirs and @group.label() < other.group.label())
+}
+
+pub fn about_group(
+  group: Group,
+  history: History,
+  then: Bridge,
+  today: Bridge,
+  by_reason: [reason_rows.Row],
+) -> Finding {
   name = group.label()
   for reorg in history.reorgs {
     if reorg.change is :merge(closed, into) and group == :department(closed) {
@@ -49,7 +84,7 @@ pub fn about_group(group: Group, history: History, then: Bridge, today: Bridge) 
     }
   }
 
-  if read_the_same(then, today) {
+  if read_the_same(then, today) and by_reason.all(row => row.reads_the_same()) {
     return Finding { words: "{name} reads the same on both charts for this selection." }
   }
 

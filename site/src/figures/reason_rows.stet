@@ -2,7 +2,7 @@
 import fields
 import ../rules/exits { Exits }
 import ../rules/person { Reason }
-import ./wording { percent }
+import ./wording { percent, unmarked }
 
 pub data Row { reason: Reason, count: Int, rate: Text, other_count: Int, other_rate: Text }
 pub Row is fields.Fields
@@ -16,3 +16,5 @@ pub fn rows(shown: [Exits], other: [Exits]) -> List<Row> {
     other_rate: percent(other[at].rate),
   })
 }
+
+pub fn Row.reads_the_same(self) -> Bool { @count == @other_count and unmarked(@rate) == unmarked(@other_rate) }

@@ -40,3 +40,18 @@ test "a group reads the same when only its person-days differ" {
   expect tab.count(css("#summary .other", text: "Same on both charts")) == 6
   expect tab.texts(css("#restatement .reorg-number")) == ["5", "7"]
 }
+
+test "with a reason unticked, the company's headline names the highest turnover on the shown chart" {
+  tab = open_tab("/?reasons=dismissed")
+  expect tab.is_visible(
+    "The Operations division has the highest turnover for that reason, at 3.5%."
+  )
+  tab.click("Restate on today’s chart")
+  expect tab.is_visible(
+    "The Commercial division has the highest turnover for that reason, at 3.4%."
+  )
+  tab.click("Look at Commercial")
+  expect tab.has_text(css("#headline"), "3.4% on today’s chart")
+  tab.visit("/?reasons=laid-off&months=12-23")
+  expect tab.is_visible("Nobody in this selection left for that reason.")
+}
