@@ -59,6 +59,7 @@ mark { padding: 0 0.25em; border-radius: 3px; background: var(--warning-soft); c
 .masthead p { margin: 0; color: var(--muted-foreground); }
 
 #headline { margin: 0; scroll-margin-top: 20rem; outline: none; font: 1.3rem / 1.35 var(--serif); }
+#headline small { display: block; color: var(--foreground); font: italic 1rem / 1.35 var(--serif); }
 #headline button { font: 600 0.95rem var(--font-sans); }
 
 .panel {

@@ -1,5 +1,7 @@
-// How numbers are written.
+// How numbers and reasons are written.
+import ../rules/person { Reason }
 import ../rules/rate { Rate }
+import ../rules/reasons { Reasons }
 
 pub fn signed(count: Int) -> Text {
   sign = if count > 0 { "+" } else if count < 0 { "−" } else { "" }
@@ -32,6 +34,20 @@ pub fn points(difference: F64) -> Text {
 }
 
 pub fn people(count: Int) -> Text { count.with_noun("person", "people") }
+
+table verb(reason: Reason) -> Str {
+  :resigned => "resigned"
+  :dismissed => "were dismissed"
+  :laid_off => "were laid off"
+  :retired => "retired"
+}
+
+// As in "people who resigned or retired".
+pub fn people_who(ticked: Reasons) -> Text {
+  var verbs = ticked.list().map(reason => Text(verb(reason)))
+  last = verbs.pop() else panic("a reason is always ticked")
+  if verbs.is_empty() { "people who {last}" } else { "people who {verbs.join(", ")} or {last}" }
+}
 
 expect [1200, 0, -3].map(signed) == ["+1,200", "0", "−3"]
 expect percent(Rate { percent: 12.34, person_days: 3653 }) == "12.3%" and percent(none) == "–"

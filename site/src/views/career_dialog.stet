@@ -1,5 +1,6 @@
 import widgets/dialog
 import ../figures/career
+import ../figures/wording { people_who }
 import ../rules/calendar
 import ../rules/person { Person }
 import ../rules/service
@@ -15,6 +16,7 @@ pub view CareerDialog(person: Person, on.close) {
     <p class="note">
       "What each step counts as for {state.group.label()} ({state.shown_basis.lower_ascii()}), "
       "in {months_label(state.months)}, with service of {@served}."
+      if state.has_other_exits { " Departures are only {people_who(state.ticked)}." }
     </p>
     <ol>
       for index, step in @events key index {

@@ -54,6 +54,10 @@ test "an unticked layoff is another exit in a career, as it is in the list and t
   tab = open_career("Leila Ortiz", layoff)
   expect tab.texts(css("dialog h2")) == ["Leila Ortiz Id 1363"]
   expect steps(tab)[1..] == ["11 Mar 2024: Aged in", "15 Mar 2024: Other exits"]
+  expect tab.has_text(
+    css("dialog .note"),
+    "2 years. Departures are only people who resigned or retired.",
+  )
   tab.click("Close")
   expect tab.texts(css("#details tbody tr > :is(:nth-child(3), :nth-child(4))"))
     == ["11 Mar 2024", "Aged in", "15 Mar 2024", "Other exits"]

@@ -1,8 +1,12 @@
+import ../figures/wording { people_who }
 import ../state
 import ./small_base { Marked }
 
 pub view Headline() {
   <p id="headline" tabindex="-1">
+    if state.has_other_exits {
+      <small>"Turnover counts only {people_who(state.ticked)}."</small>
+    }
     <span><Marked text={state.headline.words}/></span>
     " "
     match state.headline.lead {

@@ -1,11 +1,15 @@
 // The definitions behind the figures.
+import ../figures/wording { people_who }
+import ../state
 
 pub view Method() {
   <footer class="columns">
     <p>
-      <b>"A departure leaves the company. "</b>
+      <b>"A departure leaves the company for a ticked reason. "</b>
+      "Here that’s {people_who(state.ticked)}. "
+      if state.has_other_exits { "The rest are other exits. " }
       "Turnover is departures per year, as a share of the average daily headcount. "
-      "Apparent turnover also counts everyone transferred or redrawn out, as a comparison of staff lists would."
+      "Apparent turnover counts exits for any reason, and everyone transferred or redrawn out, as a comparison of staff lists would."
     </p>
     <p>
       <b>"A transfer crosses the edge of the selected group. "</b>

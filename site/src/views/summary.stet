@@ -1,15 +1,34 @@
-import ../figures/wording { is_marked, percent, unmarked }
+import ../figures/wording { is_marked, people_who, percent, unmarked }
 import ../rules/bridge { Bridge }
+import ../rules/reasons { Reasons, all_reasons }
 import ../state
 import ./small_base { Marked, SmallBaseMark, SmallBaseNote }
 
-table Figure | label: Str          | meaning: Str {
-  headcount  | "Headcount"         | "At the start and at the end of the selected months."
-  turnover   | "Turnover"          | "People who left the company, per year, as a share of the average daily headcount."
-  apparent   | "Apparent turnover" | "What you’d get by mistaking transfers out and redrawing for departures."
-  departures | "Departures"        | "People who left the company from this group."
-  transfers  | "Transfers"         | "People who changed jobs across the edge of this group."
-  redrawn    | "Redrawn"           | "People who came or went only because the edge of this group moved past them."
+table Figure | label: Str {
+  headcount  | "Headcount"
+  turnover   | "Turnover"
+  apparent   | "Apparent turnover"
+  departures | "Departures"
+  transfers  | "Transfers"
+  redrawn    | "Redrawn"
+}
+
+fn Figure.meaning(self, ticked: Reasons) -> Text {
+  counted = if ticked == all_reasons {
+    "People who left the company"
+  } else {
+    "Only {people_who(ticked)}"
+  }
+
+  others = if ticked == all_reasons { "" } else { "other exits, " }
+  match self {
+    :headcount => "At the start and at the end of the selected months."
+    :turnover => "{counted}, per year, as a share of the average daily headcount."
+    :apparent => "What you’d get by mistaking {others}transfers out and redrawing for departures."
+    :departures => "{counted} from this group."
+    :transfers => "People who changed jobs across the edge of this group."
+    :redrawn => "People who came or went only because the edge of this group moved past them."
+  }
 }
 
 fn Figure.written(self, bridge: Bridge) -> Text {
@@ -36,7 +55,7 @@ pub view Summary() {
       shown = figure.written(state.shown_bridge)
       other = figure.written(state.other_bridge)
       <div>
-        <dt tabindex="0" data-tip={figure.meaning}>{figure.label}</dt>
+        <dt tabindex="0" data-tip={figure.meaning(state.ticked)}>{figure.label}</dt>
         <dd class="figure"><Marked text={shown}/></dd>
         <dd class="other">
           if shown == other {

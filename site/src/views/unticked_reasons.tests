@@ -81,3 +81,22 @@ test "the choice outlasts drilling, brushing, the switch and inventing, but not 
   tab.click(css("#details tbody tr:first-child button"))
   expect not tab.address().contains("reasons") and not tab.screen().contains("Other exits")
 }
+
+test "every kind of headline names the ticked reasons, and so do the definitions" {
+  (address, people) = each(
+    ("/?reasons=laid-off&months=12-23", "people who were laid off"),
+    ("/?group=Brand&reasons=retired,resigned", "people who resigned or retired"),
+    (
+      "/?group=Factory&reasons=resigned,dismissed,retired",
+      "people who resigned, were dismissed or retired",
+    ),
+    (resignations, "people who resigned"),
+  )
+  tab = open_tab(address)
+  expect tab.has_text(css("#headline"), "Turnover counts only {people}.")
+  expect tab.has_text(css("main > footer"), "Here that’s {people}. The rest are other exits.")
+  tips =
+    ["Turnover", "Departures"].map(it => tab.attribute(css("dt", text: it), "data-tip") else "")
+  expect tips[0].starts_with("Only {people}, per year")
+    and tips[1] == "Only {people} from this group."
+}
