@@ -3,8 +3,11 @@ import test_tabs { css, open_tab, wait }
 with test_tabs
 
 test "the page fits its window, and no labels of the bridge collide" {
-  tab = open_tab("/?group=Key%20accounts&service={each("0-6", "1-2")}")
-  for width in [360, 800, 1000, 1280, 1440] {
+  set_time_limit(120s)
+  tab = open_tab(
+    "/?group=Key%20accounts&service={each("0-6", "1-2")}&reasons={each("", "resigned")}"
+  )
+  for width in [360, 500, 800, 1000, 1280, 1440] {
     tab.resize(width, 800)
     wait(500ms)
     expect not tab.overflows_horizontally(css("html"))

@@ -33,6 +33,7 @@ button.track:hover { background: color-mix(in srgb, var(--basis) 7%, transparent
   .short li { grid-template: minmax(9rem, 1fr) 2.2rem / minmax(0, 1fr); }
   .short .track { grid-row: 1; }
   .short .name { place-self: start center; width: min-content; padding-top: 0.35rem; text-align: center; }
+  .short:has(.flow-other_exit) .name { font-size: min(0.72rem, 2.2cqi); }
   .short .bar { inset: auto 0 var(--base); width: auto; height: max(var(--size), 1px); }
   .short .bar b { inset: auto auto 100% 50%; translate: -50%; }
 

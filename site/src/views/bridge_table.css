@@ -1,9 +1,9 @@
-/* Thirteen columns only fit a laptop if they're close together, and their headings wrap. */
-@media (width <= 90rem) {
+/* Fourteen columns only fit a laptop if they're close together, and their headings wrap. */
+@media (width <= 96rem) {
   div :global(:is(th, td):first-child) { min-width: 6rem; }
   div :global(:is(th, td):not(:first-child)) { padding-left: 0.5rem; }
   div :global(:is(th, td):not(:last-child)) { padding-right: 0.4rem; }
-  div :global(thead :is(th, button, span)) { font-size: 0.78rem; line-height: 1.2; white-space: normal; }
+  div :global(thead :is(th, button, span)) { font-size: 0.74rem; line-height: 1.2; white-space: normal; }
   div :global(thead :is(th, button)) { height: auto; padding-block: 0.2rem; }
 
   /* The room for a sorting arrow is gap enough. */
