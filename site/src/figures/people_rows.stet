@@ -29,10 +29,15 @@ pub Row is fields.Fields
 pub fn Row.id(self) -> Text { "{@person_id} {@date} {@flow.name}" }
 
 spec fn describes(listed: Row, crossing: Crossing, people: [Person]) -> Bool {
+  is_exit = crossing.flow is :departure | :other_exit
   listed.person_id == crossing.person_id
     and listed.date.day_number() == crossing.day
     and listed.flow == crossing.flow
-    and any person in people { person.id == listed.person_id and person.name == listed.name }
+    and any person in people {
+      person.id == listed.person_id
+        and person.name == listed.name
+        and listed.reason == (if is_exit { person.reason_for_leaving } else { none })
+    }
 }
 
 pub fn rows(scope: Scope, people: [Person], period: Period) -> List<Row> {
@@ -56,7 +61,11 @@ fn row(crossing: Crossing, person: Person, history: History) -> Row {
     name: person.name,
     date: calendar.date_of(day),
     flow: crossing.flow,
-    reason: if crossing.flow is :departure | :other_exit { person.reason_for_leaving } else { none },
+    reason: if crossing.flow is :departure | :other_exit {
+      person.reason_for_leaving
+    } else {
+      none
+    },
     from: crossing.from.map(team => place(history, team, eve)) else "New hire",
     to: crossing.to.map(team => place(history, team, to_day)) else exit_label(person),
     years: Years.from_float(years, :half_even) else panic("nobody serves for that long"),

@@ -17,4 +17,6 @@ pub fn rows(shown: [Exits], other: [Exits]) -> List<Row> {
   })
 }
 
-pub fn Row.reads_the_same(self) -> Bool { @count == @other_count and unmarked(@rate) == unmarked(@other_rate) }
+pub fn Row.reads_the_same(self) -> Bool {
+  @count == @other_count and unmarked(@rate) == unmarked(@other_rate)
+}

@@ -36,10 +36,10 @@ pub fn points(difference: F64) -> Text {
 pub fn people(count: Int) -> Text { count.with_noun("person", "people") }
 
 table verb(reason: Reason) -> Str {
-  :resigned => "resigned"
+  :resigned  => "resigned"
   :dismissed => "were dismissed"
-  :laid_off => "were laid off"
-  :retired => "retired"
+  :laid_off  => "were laid off"
+  :retired   => "retired"
 }
 
 // As in "people who resigned or retired".

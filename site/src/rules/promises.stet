@@ -1,14 +1,17 @@
 // What an analyst can rely on, proved for any people, any history and any days. The bridge's own
 // balance is claimed on its type.
-import ./calendar { Day }
+import ./bridge { Bridge, is_bridge_of }
+import ./calendar { Day, Period }
 import ./chart { Chart, each_level_has, shares_out }
 import ./crossing { Flow, happens, only_neighbors_are_redrawn }
 import ./group_sums { counterpart, flows_add_up, headcounts_add_up, pooled }
 import ./history { History }
 import ./ledger { moves_within, times, total_times }
 import ./person { Person }
-import ./scope { Scope }
+import ./reasons { Reasons, all_reasons }
+import ./scope { Scope, days_worked }
 import ./service { Band }
+import ./sums { the_last_day_adds }
 import ./units { Department, Group, Team, all_departments, all_divisions, all_teams }
 
 spec fn is_a_level(parts: [Group]) -> Bool {
@@ -160,7 +163,7 @@ pub proof fn nobody_who_stays_is_a_departure(scope: Scope, person: Person, eve: 
 // Stints have no gaps, so a day that's past one of them is in a later one.
 proof fn stays_on(person: Person, at: Int, day: Day) {
   require 0 <= at < person.stints.size and person.stints[at].from <= day
-  require person.latest().until is none
+  require not (person.latest().until is some(until) and until <= day)
   decreases person.stints.size - at
   claim person.team_on(day) is not none
 
@@ -269,4 +272,83 @@ pub proof fn nobody_ages_unless_service_is_selected(
 pub proof fn the_company_counts_everyone_on_its_staff(history: History, person: Person, day: Day) {
   claim Scope { history, group: :company }.counts(person, day)
     == person.stints.any(stint => stint.has(day))
+}
+
+// An exit is counted on the day that ends the record, and on the line that its reason calls for.
+pub proof fn an_exit_is_on_one_line(scope: Scope, person: Person, eve: Day, day: Day) {
+  require day == eve + 1
+
+  spec leaves = person.latest().until == day and scope.counts(person, eve)
+  spec is_ticked = person.reason_for_leaving is some(reason) and scope.reasons.has(reason)
+  claim happens(:departure, scope, person, eve, day) == (leaves and is_ticked)
+  claim happens(:other_exit, scope, person, eve, day) == (leaves and not is_ticked)
+
+  if not (person.latest().until is some(until) and until <= day)
+      and person.stints.find_where(stint => stint.has(eve)) is some(at) {
+    stays_on(person, at, day)
+  }
+}
+
+// So the page can leave this line out, and then every exit is a departure.
+pub proof fn there_are_no_other_exits_unless_a_reason_is_unticked(
+  scope: Scope,
+  person: Person,
+  eve: Day,
+  day: Day,
+) {
+  require day == eve + 1 and scope.reasons == all_reasons
+  claim not happens(:other_exit, scope, person, eve, day)
+  claim happens(:departure, scope, person, eve, day)
+    == (scope.counts(person, eve) and person.team_on(day) is none)
+
+  an_exit_is_on_one_line(scope, person, eve, day)
+}
+
+pub proof fn choosing_reasons_only_moves_exits_between_two_lines(
+  before: Bridge,
+  after: Bridge,
+  scope: Scope,
+  ticked: Reasons,
+  people: [Person],
+  period: Period,
+) {
+  require is_bridge_of(before, scope, people, period)
+  require is_bridge_of(after, Scope { ..scope, reasons: ticked }, people, period)
+  claim after.start == before.start and after.end == before.end
+  claim after.person_days == before.person_days
+  claim every flow: Flow {
+    flow is :departure | :other_exit or after.count(flow) == before.count(flow)
+  }
+
+  claim after.count(:departure) + after.count(:other_exit)
+    == before.count(:departure) + before.count(:other_exit)
+  claim if after.apparent_turnover() returns one and before.apparent_turnover() returns other {
+    identical(one, other)
+  }
+
+  reasons_change_no_day(scope, ticked, people, period.eve, period.last)
+}
+
+proof fn reasons_change_no_day(
+  scope: Scope,
+  ticked: Reasons,
+  people: [Person],
+  eve: Day,
+  last: Day,
+) {
+  require eve <= last
+  decreases last - eve
+
+  spec other = Scope { ..scope, reasons: ticked }
+  claim days_worked(other, people, eve, last) == days_worked(scope, people, eve, last)
+  claim every flow: Flow {
+    flow is :departure | :other_exit
+      or total_times(flow, other, people, eve, last) == total_times(flow, scope, people, eve, last)
+  }
+
+  if eve < last {
+    reasons_change_no_day(scope, ticked, people, eve, last - 1)
+    the_last_day_adds(scope, people, eve, last)
+    the_last_day_adds(other, people, eve, last)
+  }
 }
