@@ -163,7 +163,7 @@ pub proof fn nobody_who_stays_is_a_departure(scope: Scope, person: Person, eve: 
 // Stints have no gaps, so a day that's past one of them is in a later one.
 proof fn stays_on(person: Person, at: Int, day: Day) {
   require 0 <= at < person.stints.size and person.stints[at].from <= day
-  require not (person.latest().until is some(until) and until <= day)
+  require person.latest().until is none
   decreases person.stints.size - at
   claim person.team_on(day) is not none
 
@@ -282,11 +282,6 @@ pub proof fn an_exit_is_on_one_line(scope: Scope, person: Person, eve: Day, day:
   spec is_ticked = person.reason_for_leaving is some(reason) and scope.reasons.has(reason)
   claim happens(:departure, scope, person, eve, day) == (leaves and is_ticked)
   claim happens(:other_exit, scope, person, eve, day) == (leaves and not is_ticked)
-
-  if not (person.latest().until is some(until) and until <= day)
-      and person.stints.find_where(stint => stint.has(eve)) is some(at) {
-    stays_on(person, at, day)
-  }
 }
 
 // So the page can leave this line out, and then every exit is a departure.
@@ -300,8 +295,6 @@ pub proof fn there_are_no_other_exits_unless_a_reason_is_unticked(
   claim not happens(:other_exit, scope, person, eve, day)
   claim happens(:departure, scope, person, eve, day)
     == (scope.counts(person, eve) and person.team_on(day) is none)
-
-  an_exit_is_on_one_line(scope, person, eve, day)
 }
 
 pub proof fn choosing_reasons_only_moves_exits_between_two_lines(

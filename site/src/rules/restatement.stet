@@ -32,7 +32,11 @@ pub fn stages(scope: Scope, people: [Person], period: Period) -> List<Bridge> {
     scope.history.reorgs.size + 1,
     count => Bridge(stage(scope, count), people, period),
   )
+
+  // Each stage's bridge is what a count made day by day would give.
   prove every count, it in found { is_bridge_of(it, stage(scope, count), people, period) }
+
+  // With nothing backdated, every team is where it was.
   proof same_teams_same_figures(scope, stage(scope, 0), people, period.eve, period.last)
   prove every at, reorg in history.reorgs {
     if not history.redraws(at, scope.group) or reorg.day <= period.eve {
@@ -40,6 +44,8 @@ pub fn stages(scope: Scope, people: [Person], period: Period) -> List<Bridge> {
     }
   } by {
     same_teams_same_figures(stage(scope, at), stage(scope, at + 1), people, period.eve, period.last)
+
+    // Two bridges with the same figures are equal.
     bridge.there_is_one_bridge(found[at], found[at + 1], stage(scope, at), people, period)
   }
 
