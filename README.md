@@ -13,9 +13,10 @@ It's a web page with no server, written in Stet. Stet's pages are experimental, 
 - **Drill in** by choosing a wedge of the sunburst, and go back up through its hub. "Find a group" also reaches departments that have closed.
 - **Drag across the timeline** to choose months, or across **turnover by length of service** to choose who is counted. Drag inside a selection to slide it, and press Escape to abandon a drag. The thumbs under each chart do the same by keyboard.
 - **Throw the switch** to restate the past on today's chart. Amber marks what comes only from redrawing, and the table under the charts traces each difference to its reorganization.
-- **Choose a bar of the bridge** to list its people, open a career, or download them as CSV.
+- **Untick a reason** in "Why people left" to take it out of turnover, so that a layoff isn't read as people quitting.
+- **Choose a bar of the bridge,** or a reason's count, to list its people, open a career, or download them as CSV.
 
-The company, group, brushes and switch are kept in the address, so a link shares them and Back undoes a step.
+The company, group, brushes, switch and ticked reasons are kept in the address, so a link shares them and Back undoes a step.
 
 ## The rules
 
@@ -43,7 +44,7 @@ Where the brief is silent, these apply.
 - A departure is an exit for a ticked reason, and at least one reason is always ticked. Apparent turnover counts every exit, since a comparison of staff lists can't see reasons.
 - While a reason is unticked, the bridge, both tables of bridges, the list, the CSV and careers have "Other exits", and the two turnover charts leave those people out. The toolbar, the headline, a career's note and the definitions name the ticked reasons. With all four ticked, "Other exits" appears nowhere, and the list drops that filter.
 - "Why people left" always has all four reasons, and ticking changes none of its figures. The other chart's count and rate are each amber if they differ as they're written. Only the shown chart's count lists its people, since the list is of that chart.
-- The address has the ticked reasons as `reasons=resigned,dismissed,laid-off,retired`. Order and repeats don't matter, unknown words are ignored, and if none is left, all four count. The choice outlasts drilling, brushing, the switch and inventing another company. Choosing a reorganization from its list resets it.
+- While a reason is unticked, the address has the ticked ones, as in `reasons=resigned,retired`. The other words are `dismissed` and `laid-off`. Order and repeats don't matter, unknown words are ignored, and if none is left, all four count. The choice outlasts drilling, brushing, the switch and inventing another company. Choosing a reorganization from its list resets it.
 - A rate's base is small below ten person-years, that is, at 3,652 person-days or fewer. Such a rate is still shown, with a † that a line nearby explains, and still sorts by its number. A bar has its † at its foot, and a dot inside it. A dash has no mark, and nor has a difference in points.
 - The headline says that a group reads the same on both charts when their two rows in the table of redrawing have the same figures, and so have both sides of "Why people left". A mark isn't a figure: if two equal rates differ only in their marks, the summary shows both, without amber. The company and a closed department have headlines of their own.
 - While a reason is unticked, the company's headline names the division with the highest turnover on the chart that's shown, or says that nobody left for a ticked reason. Rates are compared before rounding, and a tie goes to the first in the alphabet. A division with a dash for its rate is passed over.
@@ -55,7 +56,7 @@ Where the brief is silent, these apply.
 
 ## What's proved
 
-These hold for any people, charts, group, dates and length of service, whenever the code returns. The files are in site/src/rules and site/src/figures.
+These hold for any people, charts, group, dates, length of service and ticked reasons, whenever the code returns. The files are in site/src/rules and site/src/figures.
 
 **The records**
 
@@ -72,14 +73,21 @@ These hold for any people, charts, group, dates and length of service, whenever 
 - The person-days that turnover divides by are the sum of each day's headcount (bridge.stet).
 - Someone who stays with the company, and has the selected service, is transferred or redrawn exactly when they're in the group on one day and not on the next, or the other way round. They're counted once (promises.stet).
 - A change of teams that takes someone in or out is a transfer, unless both teams were redrawn across the edge that day. If they're in the group on both days, it's counted as a move inside (promises.stet, ledger.stet).
-- Someone who hasn't left is never a departure, and someone who never changed teams is never a transfer. The company as a whole has no transfers, and counts everyone on its staff when no length of service is selected (promises.stet).
-- Each time that someone joins or leaves is found once, with the right person, day and teams, and nothing else is found (ledger.stet). The list has a row for each, with that person's id and name, the date and the line of the bridge (people_rows.stet).
+- Someone who hasn't left is never on either line of exits, and someone who never changed teams is never a transfer. The company as a whole has no transfers, and counts everyone on its staff when no length of service is selected (promises.stet).
+- Each time that someone joins or leaves is found once, with the right person, day and teams, and nothing else is found (ledger.stet). The list has a row for each, with that person's id and name, the date, the line of the bridge and, for an exit alone, its reason (people_rows.stet).
 - A career has one counted step for each time that the bridge counts that person, with that date and line, and no other counted step (career.stet).
 - Each bar of the bridge begins where the last ended, and together they reach its end if no line with anyone on it is left out (waterfall.stet). Nobody ages in or out unless a length of service is selected (promises.stet).
 
+**Reasons for leaving**
+
+- An exit is counted on the day that ends the person's record, if the selection had them the day before. It's a departure if its reason is ticked, and another exit if it isn't. With all four ticked, every exit is a departure (promises.stet).
+- Each of the four reasons has one count, which equals a count made day by day of those who left for it. The ticked ones add up to Departures, and the rest to Other exits (exits.stet).
+- Choosing reasons changes neither end of a bridge, nor its person-days, its apparent turnover or any line but the two of exits, whose sum stays the same (promises.stet).
+- Ticking or unticking a reason changes no other, and is refused exactly when it's the only one ticked (reasons.stet).
+
 **What adds up**
 
-- The divisions add up to the company in headcount, hires, departures and aging, and so do the departments, and the teams. At each level, transfers in equal transfers out, and the same goes for redrawing. One department's transfer out is another's transfer in, on the same day (promises.stet).
+- The divisions add up to the company in headcount, hires, departures, other exits and aging, and so do the departments, and the teams. At each level, transfers in equal transfers out, and the same goes for redrawing. One department's transfer out is another's transfer in, on the same day (promises.stet).
 - On any day, the headcounts of the groups directly inside one add up to its own (promises.stet).
 - Each month's figures for the timeline equal a count made day by day (monthly.stet). Any run of months has the same start, end, departures, transfers out, people redrawn out and person-days as its bridge. Each selected month is in just one bar (turnover.stet).
 - Any run of bands of service has the same departures, transfers out and person-days as its bridge (turnover.stet).
@@ -96,7 +104,7 @@ These hold for any people, charts, group, dates and length of service, whenever 
 
 ### Where the proofs stop
 
-Apart from that mark, they end at whole numbers and records, before anything is turned into a rate, words or a shape. They don't cover state.stet or the views, which hand the selection from one proved function to the next.
+Apart from that mark, and that reasons leave apparent turnover alone, they end at whole numbers and records, before anything is turned into a rate, words or a shape. They don't cover state.stet or the views, which hand the selection from one proved function to the next.
 
 They take some definitions as given, so read these as part of the claims: `happens` and `is_across_edge`, which say what each line of the bridge means; `Scope.counts` and the one-line tests that it calls; `Chart.allows`; and the tables of units and of bands.
 
@@ -105,14 +113,15 @@ They take some definitions as given, so read these as part of the claims: `happe
 - The division that makes a rate, its rounding, and the differences between rates.
 - That each rate on the page is given its own base, and that its mark is drawn, named for screen readers and explained.
 - That a reorganization which did touch a group gets the right share of the difference.
-- The places, reasons and years of service in the lists, and the text of the CSV.
+- The words and years of service in the lists, their filters, and the text of the CSV.
+- Reading and writing the address, and setting each reason's figures beside the other chart's.
 - That "Groups inside" lists no group that doesn't belong there, and that the trail names the right groups from its chart.
 - A career's words and order, and its steps that aren't counted.
-- The sunburst, which does its own counting, and the list of reorganizations and the headline.
+- The sunburst, which does its own counting, and the list of reorganizations and the headline, with its choice of division.
 - The invented company, apart from the rules for its records and that its ids are in order.
 - All that's drawn, and that the controls pass the right selection to the rules.
 
-Most of these are compared with a slow daily roll call, which has its own calendar and draws its own charts (site/src/roll_call.tests). Page tests do that for six companies, by reading back figures, bars, tables and the download. busy_days.tests does it for small generated companies in which hires, moves, exits and reorganizations keep falling on the same day. Other page tests interrupt drags, go Back, resize the window, tab through the controls and click at random.
+Most of these are compared with a slow daily roll call, which has its own calendar and draws its own charts (site/src/roll_call.tests). Page tests do that for six companies, by reading back figures, bars, tables and the download. busy_days.tests does it for small generated companies in which hires, moves, exits and reorganizations keep falling on the same day, under any choice of reasons. Other page tests interrupt drags, go Back, resize the window, tab through the controls and click at random.
 
 ## What's checked as it runs
 
