@@ -8,6 +8,10 @@ It's a web page with no server, written in Stet. Stet's pages are experimental, 
     stet test           # runs the tests (needs Chromium)
     stet prove          # proves the claims
 
+## An open question
+
+Should the total under "Groups inside" ever be a plain sum of its columns, where that isn't the group's own figure? Its ticket says that counts are added up, but a plain sum can break rules 2 and 3 below. For 2023 and 2024 in the first company, "Company total" would have 79 transfers in, though nobody crossed its edge, and "Brand total" would end with 30 people who by then belong to Marketing. So the total keeps the rules, and the note under the table says why a column may not add up. A plain sum would need a name other than the group's.
+
 ## Using it
 
 - **Drill in** by choosing a wedge of the sunburst, and go back up through its hub. "Find a group" also reaches departments that have closed.
@@ -51,6 +55,7 @@ Where the brief is silent, these apply.
 - When the selected group has nobody on the sunburst's day, but has at the other end of the selected months, the sunburst says how many, and offers to show them.
 - The trail shows where a group sat on the sunburst's day. A department that isn't open then is shown where it opens, or where it closed.
 - Reorganizations are backdated oldest first, and the table of redrawing says so. Where two affect the same figure, each one's share depends on that order, though their total doesn't.
+- "Groups inside" ends with a total, such as "IT total", which stays last and unchanged under any sorting. Where there's no table, there's no total. It's the selected group's own bridge, with rates from its own counts and person-days. That's the sum of the rows, except that it leaves out transfers and redrawing between them, and counts a row only while it's inside the group. A row that comes or goes has its people redrawn in or out.
 - Both tables of bridges show all their columns in a window that's 1024 pixels wide.
 - A line that explains a † or a tag keeps its room while it isn't needed, so that no chart moves or changes size when it comes or goes.
 
