@@ -44,7 +44,7 @@ test "the toolbar never hides what has the focus" {
   (width, reasons) = each((360, ""), (800, ""), (1280, ""), (360, "resigned"))
   tab = open_tab("/?group=Customers&reasons={reasons}")
   tab.resize(width, 600)
-  tab.focus(css("#details tbody tr:last-child button"))
+  tab.focus(css("#details tbody tr:nth-last-child(2) button"))
   while not tab.is_focused("See the causes") {
     tab.press("shift+tab")
     (focused, toolbar) = (tab.bounding_box(css(":focus")), tab.bounding_box(css(".toolbar")))

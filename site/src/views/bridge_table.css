@@ -1,3 +1,6 @@
+div :global(tr.total :is(td, .zero)) { font-weight: 650; }
+div :global(tr.total td) { border-top: 2px solid var(--muted-foreground); }
+
 /* Fourteen columns only fit a laptop if they're close together, and their headings wrap. */
 @media (width <= 96rem) {
   div :global(:is(th, td):first-child) { min-width: 6rem; }

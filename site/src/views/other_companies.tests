@@ -165,11 +165,18 @@ fn expect_groups_inside(tab: BrowserTab, company: Company, question: Question) {
 
   var rows = List<Text>()
   for group in inside {
-    it = tally(company, Question { ..question, group })
-    rows.push("{group} {written(it, question).join(" ")} {it.turnover()} {it.apparent()}")
+    rows.push(whole_row(group, company, Question { ..question, group }))
   }
 
-  expect tab.texts(css("#details tbody tr")).sorted() == rows.sorted()
+  var shown = tab.texts(css("#details tbody tr"))
+  total = shown.pop()
+  expect shown.sorted() == rows.sorted()
+  expect total == whole_row("{question.group} total", company, question)
+}
+
+fn whole_row(label: Str, company: Company, question: Question) -> Text {
+  it = tally(company, question)
+  "{label} {written(it, question).join(" ")} {it.turnover()} {it.apparent()}"
 }
 
 fn expect_people(tab: BrowserTab, company: Company, question: Question) {

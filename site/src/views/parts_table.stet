@@ -5,12 +5,16 @@ import ./bridge_table { BridgeTable }
 pub view PartsTable() {
   live rows = state.parts.map(part => bridge_rows.row(part.group.label(), part.bridge))
 
+  // A plain sum of the rows would call a move between them a transfer, and would count people while
+  // they belong to another group.
+  live total = bridge_rows.row("{state.group.label()} total", state.shown_bridge)
+
   if state.group is :team(_) {
     <p class="empty">"A team is the smallest unit, so there are no groups inside it."</p>
   } else if @rows.is_empty() {
     <p class="empty">"{state.group.label()} has no teams on this chart in these months."</p>
   } else {
-    <BridgeTable rows={@rows} label="Groups inside" heading="Group" sortable={true}>
+    <BridgeTable rows={@rows} total={@total} label="Groups inside" heading="Group" sortable={true}>
       view name(row) {
         if state.parts.first_where(part => part.group.label() == row.label) is some(part) {
           <button class="link" on.click={state.select_group(part.group)}>{row.label}</button>
@@ -18,8 +22,9 @@ pub view PartsTable() {
       }
     </BridgeTable>
     <p class="note">
-      "Each row is that group’s own bridge for all the selected months, even if it had another parent for some of them. "
-      "A move from one row to another is a transfer for both, so the rows don’t add up to the bridge above."
+      "Each group’s row is its own bridge for all the selected months, even if it had another parent for some of them. "
+      "The total is the bridge above: it leaves out transfers and redrawing between the rows, and counts each group only while it was inside this one. "
+      "So a column doesn’t always add up to its total."
     </p>
   }
 }

@@ -100,7 +100,8 @@ test "marked rates sort among the others by their numbers" {
   tab = open_tab("/?group=Technology&months=12-14")
   for (heading, column) in [("Turnover", 0), ("Apparent", 1)] {
     tab.click(css("#details th button", text: heading))
-    rates = table_rates(tab, "#details").chunks(2).map(row => row[column])
+    with_total = table_rates(tab, "#details").chunks(2).map(row => row[column])
+    rates = with_total[..with_total.size - 1]
     expect 0 < rates.count(rate => rate.ends_with("†")) < rates.size
     tenths = rates.map(rate => rate.cut('%').0.replace(".", "").to_int() else panic("not a rate"))
     expect tenths == tenths.sorted()
