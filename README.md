@@ -31,6 +31,7 @@ The company, group, brushes, switch and ticked reasons are kept in the address, 
 5. A rate is marked exactly when its own base is small, wherever it's shown.
 6. Everyone who leaves the company from the selection is counted under exactly one reason. The ticked reasons add up to Departures, and the rest to Other exits.
 7. Choosing reasons never changes a headcount, a joiner, a transfer, a redrawing, an aging, the person-days or apparent turnover. With all four ticked, every exit is a departure.
+8. The total of "Groups inside" adds up across, and sorting never moves it or changes it.
 
 Where the brief is silent, these apply.
 
@@ -55,7 +56,7 @@ Where the brief is silent, these apply.
 - When the selected group has nobody on the sunburst's day, but has at the other end of the selected months, the sunburst says how many, and offers to show them.
 - The trail shows where a group sat on the sunburst's day. A department that isn't open then is shown where it opens, or where it closed.
 - Reorganizations are backdated oldest first, and the table of redrawing says so. Where two affect the same figure, each one's share depends on that order, though their total doesn't.
-- "Groups inside" ends with a total, such as "IT total", which stays last and unchanged under any sorting. Where there's no table, there's no total. It's the selected group's own bridge, with rates from its own counts and person-days. That's the sum of the rows, except that it leaves out transfers and redrawing between them, and counts a row only while it's inside the group. A row that comes or goes has its people redrawn in or out.
+- "Groups inside" ends with a total, such as "IT total". Where there's no table, there's no total. It's the selected group's own bridge, with rates from its own counts and person-days. That's the sum of the rows, except that it leaves out transfers and redrawing between them, and counts a row only while it's inside the group. A row that comes or goes has its people redrawn in or out.
 - Both tables of bridges show all their columns in a window that's 1024 pixels wide.
 - A line that explains a † or a tag keeps its room while it isn't needed, so that no chart moves or changes size when it comes or goes.
 
@@ -94,6 +95,8 @@ These hold for any people, charts, group, dates, length of service and ticked re
 
 - The divisions add up to the company in headcount, hires, departures, other exits and aging, and so do the departments, and the teams. At each level, transfers in equal transfers out, and the same goes for redrawing. One department's transfer out is another's transfer in, on the same day (promises.stet).
 - On any day, the headcounts of the groups directly inside one add up to its own (promises.stet).
+- If some groups share out another's teams, and have no others, from the start of the selected months to the end, they add up to it in start, end, hires, departures, other exits, aging and person-days. Their transfers in differ from its own by just as much as their transfers out do, and the same goes for redrawing (promises.stet).
+- A table's row that's made from a bridge, as the total of "Groups inside" is, has that bridge's counts and person-days, and adds up across (bridge_rows.stet).
 - Each month's figures for the timeline equal a count made day by day (monthly.stet). Any run of months has the same start, end, departures, transfers out, people redrawn out and person-days as its bridge. Each selected month is in just one bar (turnover.stet).
 - Any run of bands of service has the same departures, transfers out and person-days as its bridge (turnover.stet).
 
@@ -121,6 +124,7 @@ They take some definitions as given, so read these as part of the claims: `happe
 - The words and years of service in the lists, their filters, and the text of the CSV.
 - Reading and writing the address, and setting each reason's figures beside the other chart's.
 - That "Groups inside" lists no group that doesn't belong there, and that the trail names the right groups from its chart.
+- That the total of "Groups inside" is given the selected group's bridge, and that sorting never moves or changes it.
 - A career's words and order, and its steps that aren't counted.
 - The sunburst, which does its own counting, and the list of reorganizations and the headline, with its choice of division.
 - The invented company, apart from the rules for its records and that its ids are in order.

@@ -4,7 +4,7 @@ import ./chart { shares_out }
 import ./crossing { Flow, happens, only_neighbors_are_redrawn }
 import ./ledger { total_times }
 import ./person { Person }
-import ./scope { Scope }
+import ./scope { Scope, days_worked }
 import ./sums { the_last_day_adds }
 import ./units { Group, Team }
 
@@ -33,6 +33,25 @@ proof fn counted_once(scope: Scope, parts: [Group], person: Person, day: Day) {
   require shares_out(scope.history.chart_on(day), scope.group, parts)
   claim parts.sum(group => Int(Scope { ..scope, group }.counts(person, day)))
     == Int(scope.counts(person, day))
+}
+
+pub proof fn person_days_add_up(
+  scope: Scope,
+  parts: [Group],
+  people: [Person],
+  eve: Day,
+  last: Day,
+) {
+  require eve <= last
+  require every day in eve..=last { shares_out(scope.history.chart_on(day), scope.group, parts) }
+  decreases last - eve
+  claim parts.sum(group => days_worked(Scope { ..scope, group }, people, eve, last))
+    == days_worked(scope, people, eve, last)
+
+  if eve < last {
+    person_days_add_up(scope, parts, people, eve, last - 1)
+    headcounts_add_up(scope, parts, people, last)
+  }
 }
 
 // One line of the bridge, added up over these groups.

@@ -4,7 +4,9 @@ import ./bridge { Bridge, is_bridge_of }
 import ./calendar { Day, Period }
 import ./chart { Chart, each_level_has, shares_out }
 import ./crossing { Flow, happens, only_neighbors_are_redrawn }
-import ./group_sums { counterpart, flows_add_up, headcounts_add_up, pooled }
+import ./group_sums {
+  counterpart, excess, flows_add_up, headcounts_add_up, person_days_add_up, pooled,
+}
 import ./history { History }
 import ./ledger { moves_within, times, total_times }
 import ./person { Person }
@@ -86,6 +88,37 @@ pub proof fn the_groups_inside_one_add_up_to_it(scope: Scope, people: [Person], 
     == scope.headcount(people, day)
 
   headcounts_add_up(scope, inside, people, day)
+}
+
+// The total under "Groups inside" is the group's own bridge. This is how that compares with the
+// sum of the rows, while they have all of its teams and no others.
+pub proof fn rows_that_stay_inside_add_up_to_the_total(
+  scope: Scope,
+  rows: [Group],
+  flow: Flow,
+  people: [Person],
+  eve: Day,
+  last: Day,
+) {
+  require eve <= last
+  require every day in eve..=last { shares_out(scope.history.chart_on(day), scope.group, rows) }
+  claim every day in [eve, last] {
+    rows.sum(group => Scope { ..scope, group }.headcount(people, day))
+      == scope.headcount(people, day)
+  }
+
+  claim rows.sum(group => days_worked(Scope { ..scope, group }, people, eve, last))
+    == days_worked(scope, people, eve, last)
+  claim if counterpart(flow) is some(opposite) {
+    excess(flow, scope, rows, people, eve, last) == excess(opposite, scope, rows, people, eve, last)
+  } else {
+    pooled(flow, scope, rows, people, eve, last) == total_times(flow, scope, people, eve, last)
+  }
+
+  headcounts_add_up(scope, rows, people, eve)
+  headcounts_add_up(scope, rows, people, last)
+  person_days_add_up(scope, rows, people, eve, last)
+  flows_add_up(flow, scope, rows, people, eve, last)
 }
 
 // It's the same person, on the same day.
