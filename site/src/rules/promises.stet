@@ -115,6 +115,7 @@ pub proof fn rows_that_stay_inside_add_up_to_the_total(
     pooled(flow, scope, rows, people, eve, last) == total_times(flow, scope, people, eve, last)
   }
 
+  // The start is the headcount of the eve, and the end is that of the last day.
   headcounts_add_up(scope, rows, people, eve)
   headcounts_add_up(scope, rows, people, last)
   person_days_add_up(scope, rows, people, eve, last)
