@@ -62,7 +62,7 @@ Where the brief is silent, these apply.
 
 ## What's proved
 
-These hold for any people, charts, group, dates, length of service and ticked reasons, whenever the code returns. The files are in site/src/rules and site/src/figures.
+These hold for any people, charts, group, dates, length of service and ticked reasons, unless the page stops with a panic. They're about the counting: that the page shows those counts, in the right places, is only tested. The files are in site/src/rules and site/src/figures.
 
 **The records**
 
@@ -76,9 +76,9 @@ These hold for any people, charts, group, dates, length of service and ticked re
 **The bridge**
 
 - Every bridge balances. Its start and end are each counted from the records, and each line between them equals a count made day by day (bridge.stet, ledger.stet).
-- The person-days that turnover divides by are the sum of each day's headcount (bridge.stet).
+- A bridge's person-days are the sum of each day's headcount (bridge.stet).
 - Someone who stays with the company, and has the selected service, is transferred or redrawn exactly when they're in the group on one day and not on the next, or the other way round. They're counted once (promises.stet).
-- A change of teams that takes someone in or out is a transfer, unless both teams were redrawn across the edge that day. If they're in the group on both days, it's counted as a move inside (promises.stet, ledger.stet).
+- If such a person changes teams, and that takes them in or out, it's a transfer, unless both teams were redrawn across the edge that day. If they're in the group on both days, it's counted as a move inside (promises.stet, ledger.stet).
 - Someone who hasn't left is never on either line of exits, and someone who never changed teams is never a transfer. The company as a whole has no transfers, and counts everyone on its staff when no length of service is selected (promises.stet).
 - Each time that someone joins or leaves is found once, with the right person, day and teams, and nothing else is found (ledger.stet). The list has a row for each, with that person's id and name, the date, the line of the bridge and, for an exit alone, its reason (people_rows.stet).
 - A career has one counted step for each time that the bridge counts that person, with that date and line, and no other counted step (career.stet).
@@ -95,16 +95,16 @@ These hold for any people, charts, group, dates, length of service and ticked re
 
 - The divisions add up to the company in headcount, hires, departures, other exits and aging, and so do the departments, and the teams. At each level, transfers in equal transfers out, and the same goes for redrawing. One department's transfer out is another's transfer in, on the same day (promises.stet).
 - On any day, the headcounts of the groups directly inside one add up to its own (promises.stet).
-- If some groups share out another's teams, and have no others, from the start of the selected months to the end, they add up to it in start, end, hires, departures, other exits, aging and person-days. Their transfers in differ from its own by just as much as their transfers out do, and the same goes for redrawing (promises.stet).
-- A table's row that's made from a bridge, as the total of "Groups inside" is, has that bridge's counts and person-days, and adds up across (bridge_rows.stet).
+- The rows of "Groups inside" add up to the total in start, end, hires, departures, other exits, aging and person-days, as long as they hold just the group's teams from start to end. Transfers and redrawing needn't add up, but each is off by as many in as out (promises.stet). If a row joins or leaves the group in those months, any column may differ from its total.
+- Each row of "Groups inside", and its total, has the counts and person-days of the bridge that it's given, and adds up across (bridge_rows.stet).
 - Each month's figures for the timeline equal a count made day by day (monthly.stet). Any run of months has the same start, end, departures, transfers out, people redrawn out and person-days as its bridge. Each selected month is in just one bar (turnover.stet).
 - Any run of bands of service has the same departures, transfers out and person-days as its bridge (turnover.stet).
 
 **Restating**
 
 - Restating uses today's chart on every day, leaves nobody redrawn, and changes none of the company's headcounts, joiners or leavers. It can only count a person differently if it puts one of their teams on the other side of the group's edge (history.stet, promises.stet).
-- Its stages begin with the bridge as it was, and end with the one on today's chart. A reorganization has no share in the difference if it took no team into or out of the group, or came before the selected months (restatement.stet).
-- In the table, each row's counts add up across, and the shares add up to the whole difference in each count (bridge_rows.stet).
+- Backdating the reorganizations one by one leads from the bridge as it was to the one on today's chart. A reorganization has no share in the difference if it took no team into or out of the group, or came before the selected months (restatement.stet).
+- In the table of redrawing, each row's counts add up across, and the shares add up to the whole difference in each count (bridge_rows.stet).
 
 **Small bases**
 
@@ -112,18 +112,18 @@ These hold for any people, charts, group, dates, length of service and ticked re
 
 ### Where the proofs stop
 
-Apart from that mark, and that reasons leave apparent turnover alone, they end at whole numbers and records, before anything is turned into a rate, words or a shape. They don't cover state.stet or the views, which hand the selection from one proved function to the next.
+The proofs cover counts and records, and not words or shapes. Of rates, they cover only the †, and that choosing reasons leaves apparent turnover alone. They don't cover the code that hands the selection from one proved function to the next: state.stet, the views and `finding.parts`.
 
-They take some definitions as given, so read these as part of the claims: `happens` and `is_across_edge`, which say what each line of the bridge means; `Scope.counts` and the one-line tests that it calls; `Chart.allows`; and the tables of units and of bands.
+They take some definitions as given, so read these as part of the claims: `happens` and `is_across_edge`, which say what each line of the bridge means; `Scope.headcount`, `Scope.counts` and the one-line checks that it calls; `Chart.allows`; and the tables of units and of bands.
 
 ## What's only tested
 
-- The division that makes a rate, its rounding, and the differences between rates.
+- Which counts go into each rate, so that turnover has departures and no transfers. Also the arithmetic, the rounding and the differences between rates.
 - That each rate on the page is given its own base, and that its mark is drawn, named for screen readers and explained.
 - That a reorganization which did touch a group gets the right share of the difference.
 - The words and years of service in the lists, their filters, and the text of the CSV.
 - Reading and writing the address, and setting each reason's figures beside the other chart's.
-- That "Groups inside" lists no group that doesn't belong there, and that the trail names the right groups from its chart.
+- That "Groups inside" lists the right groups, each with its own bridge, and that the trail names the right groups from its chart.
 - That the total of "Groups inside" is given the selected group's bridge, and that sorting never moves or changes it.
 - A career's words and order, and its steps that aren't counted.
 - The sunburst, which does its own counting, and the list of reorganizations and the headline, with its choice of division.
