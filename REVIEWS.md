@@ -27,3 +27,36 @@ All of it was on the served page, in Chromium. No real screen reader or phone wa
 
 - Escape abandons a drag across a chart, but not a drag of a thumb.
 - "Joiners and leavers" keeps its page number when the group or months change, so a new list can open on its last page.
+
+## 8 January 2027, a second look, at bb1e014
+
+**One small bug, and no wrong figure.** One more thing is for the owner to decide.
+
+### The bug
+
+1. **On a phone or a tablet, choosing a bar opens its list in the middle.**
+   - Input: open `/` in a window of 375 by 667 with touch, and tap the bridge's bar for Departures.
+   - Right answer: the list from its start, with Nadia Adler first. README.md says that choosing a bar lists its people, and on a laptop the tabs and all ten rows come into view.
+   - What it did: it jumped to the end of the fourth person's card, so the first name in view is the fifth, Dalia Ivanov. The tabs are 980 pixels above the toolbar's lower edge. The search, the filters, "Download CSV" and the first four names are out of sight too, so someone who reads on from there misses those people.
+   - A count in "Why people left" does the same. It skipped two to four names at each of seven sizes, from 360 by 740 to 768 by 1024, and including a phone on its side.
+
+### For the owner to decide
+
+1. **Should the charts print?** Nothing promises it, but the ticket's analyst takes figures to a meeting. Print `/?group=Customers` without "Background graphics", as Chromium does by default.
+   - Every bar goes, and the timeline's lines are blank for just the selected months.
+   - The two turnover charts keep only their dots, which are the *other* chart's rates. So the last quarter of 2023 seems to have about 22%, where its bar had about 26%.
+   - The tables print well, and the bars and lines come back with "Background graphics" ticked. Forced colors, as in a high-contrast theme, hide the bars too.
+
+### What was tried
+
+This review left the counts to the last one. It used the site that `stet release` builds, in Chromium, and saw the bug under `stet run --watch` too. No real phone, printer or screen reader was used.
+
+- **Leftover state.** Nearly 500 random clicks, taps, drags, canceled touches, Backs and Forwards. After every few, the toolbar, the summary, the charts and the table of redrawing were compared with a fresh load of the address. They never differed.
+- **What's drawn.** 500 random selections from 40 companies, at eleven widths from 320 to 1920 pixels. Each turnover bar and dot was at the height of its rate, and no labels overlapped.
+- **Other companies.** The first 1,500 were invented without a panic, and each reorganization redrew someone. In 150 of them, every career was worked out for one group and band, and the counted steps were as many as the list's rows.
+- **The rest.** Every group's name in the finder, the Tab order, the focus after a control goes, 250 quick presses on a thumb, a shared link on a slow connection, dark mode, forced colors, printing, and where each jump down the page lands.
+
+### Noticed, and not counted as bugs
+
+- The headline and the summary can wrap during a drag, which moves the charts. At `/?group=Sales&months=0-59` and 1024 pixels, sweeping the timeline from right to left moves it by up to 46 pixels.
+- At 320 pixels, the legend of turnover by length of service can spill out of its panel, and make the page scroll sideways.
