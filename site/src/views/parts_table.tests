@@ -123,3 +123,53 @@ test "on a phone, the total's name stays in view while the table scrolls sideway
   expect tab.bounding_box(rate).x < 360.0
   expect tab.bounding_boxes(names).map(box => box.x) == before
 }
+
+test "a row that left in the selected months says so, and keeps its figures" {
+  tab = open_tab("/?group=Customers&months=22-35")
+  expect column(tab, "Group")
+    == ["Support Moved to Commercial on 1 Nov 2023", "Field", "Training", "Customers total"]
+  expect column(tab, "Departures")[0] == "−40" and column(tab, "Departures")[3] == "−16"
+}
+
+test "a move has no line outside the selected months, or on today's chart" {
+  set_time_limit(120s)
+  for (address, names) in [
+    ("/?group=Customers&months=12-21", "Support, Field, Training, Customers total"),
+    ("/?group=Customers&months=23-35", "Field, Training, Customers total"),
+    ("/?group=Customers&chart=today", "Field, Logistics, Customers total"),
+  ] {
+    expect column(open_tab(address), "Group").join(", ") == names
+  }
+}
+
+test "a department says where it came from or went, but not that it opened or closed" {
+  set_time_limit(120s)
+  rest = each("", "&service=1-2&reasons=resigned")
+  expect column(open_tab("/?group=Customers&months=0-59{rest}"), "Group") == [
+    "Support Moved to Commercial on 1 Nov 2023",
+    "Field",
+    "Training",
+    "Logistics Came from Operations on 1 Dec 2025",
+    "Customers total",
+  ]
+  expect column(open_tab("/?group=Commercial{rest}"), "Group") == [
+    "Sales",
+    "Enterprise",
+    "Marketing",
+    "Brand",
+    "Support Came from Customers on 1 Nov 2023",
+    "Commercial total",
+  ]
+}
+
+test "a team says where it came from or went" {
+  set_time_limit(120s)
+  (went, came) = ("Moved to Marketing on 1 Mar 2023", "Came from Brand on 1 Mar 2023")
+  expect column(open_tab("/?group=Brand"), "Group")
+    == ["Studio {went}", "Press {went}", "Brand total"]
+  expect column(open_tab("/?group=Marketing"), "Group")
+    == ["Campaigns", "Events", "Studio {came}", "Press {came}", "Marketing total"]
+  split = "Moved to Enterprise on 1 Aug 2024"
+  expect column(open_tab("/?group=Sales"), "Group")
+    == ["Retail", "Telesales", "Key accounts {split}", "Partners {split}", "Sales total"]
+}
