@@ -1,6 +1,8 @@
 import test_tabs { BrowserTab, css, open_tab, wait }
+import ../figures/reorg_rows { year_around }
 import ../invent/company { invent }
 import ../roll_call { Question, tally }
+import ../rules/units { all_groups }
 import ./drawn { point_at_cell }
 
 with test_tabs
@@ -172,4 +174,27 @@ test "a team says where it came from or went" {
   split = "Moved to Enterprise on 1 Aug 2024"
   expect column(open_tab("/?group=Sales"), "Group")
     == ["Retail", "Telesales", "Key accounts {split}", "Partners {split}", "Sales total"]
+}
+
+fn adds_up(tab: BrowserTab, heading: Str) -> Bool {
+  var counts = column(tab, heading).map(cell => {
+    cell.replace("−", "-").replace(",", "").to_int() else panic("that isn't a count")
+  })
+
+  total = counts.pop()
+  counts.sum() == total
+}
+
+// These two companies have every kind of change, and a department that opens in a new division.
+test "around any reorganization, the rows add up to the total, or one says that it came or moved" {
+  set_time_limit(120s)
+  (seed, index) = (each(2, 4), each(0..7))
+  history = invent(seed).history
+  months = year_around(history, index)
+  for group in all_groups.filter(it => history.redraws(index, it)) {
+    tab = open_tab("/?company={seed}&group={group.label()}&months={months.first}-{months.last}")
+    expect ["Start", "Hires", "Departures", "End"].all(heading => adds_up(tab, heading))
+      or column(tab, "Group").any(name => name.contains("Came from") or name.contains("Moved to"))
+    tab.close()
+  }
 }
