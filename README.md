@@ -8,10 +8,6 @@ It's a web page with no server, written in Stet. Stet's pages are experimental, 
     stet test           # runs the tests (needs Chromium)
     stet prove          # proves the claims
 
-## An open question
-
-Should the total under "Groups inside" ever be a plain sum of its columns, where that isn't the group's own figure? Its ticket says that counts are added up, but a plain sum can break rules 2 and 3 below. For 2023 and 2024 in the first company, "Company total" would have 79 transfers in, though nobody crossed its edge, and "Brand total" would end with 30 people who by then belong to Marketing. So the total keeps the rules, and the note under the table says why a column may not add up. A plain sum would need a name other than the group's.
-
 ## Using it
 
 - **Drill in** by choosing a wedge of the sunburst, and go back up through its hub. "Find a group" also reaches departments that have closed.
@@ -32,6 +28,7 @@ The company, group, brushes, switch and ticked reasons are kept in the address, 
 6. Everyone who leaves the company from the selection is counted under exactly one reason. The ticked reasons add up to Departures, and the rest to Other exits.
 7. Choosing reasons never changes a headcount, a joiner, a transfer, a redrawing, an aging, the person-days or apparent turnover. With all four ticked, every exit is a departure.
 8. The total of "Groups inside" adds up across, and sorting never moves it or changes it.
+9. If no row of "Groups inside" says that it came or moved, the rows add up to the total in Start, Hires, Departures and End.
 
 Where the brief is silent, these apply.
 
@@ -56,7 +53,8 @@ Where the brief is silent, these apply.
 - When the selected group has nobody on the sunburst's day, but has at the other end of the selected months, the sunburst says how many, and offers to show them.
 - The trail shows where a group sat on the sunburst's day. A department that isn't open then is shown where it opens, or where it closed.
 - Reorganizations are backdated oldest first, and the table of redrawing says so. Where two affect the same figure, each one's share depends on that order, though their total doesn't.
-- "Groups inside" ends with a total, such as "IT total". Where there's no table, there's no total. It's the selected group's own bridge, with rates from its own counts and person-days. That's the sum of the rows, except that it leaves out transfers and redrawing between them, and counts a row only while it's inside the group. A row that comes or goes has its people redrawn in or out.
+- "Groups inside" ends with a total, such as "IT total". Where there's no table, there's no total. It's always the selected group's own bridge, with rates from its own counts and person-days. That's the sum of the rows, except that it leaves out transfers and redrawing between them, and counts a row only while it's inside the group. A row that comes or goes has its people redrawn in or out.
+- Under its name, a row of "Groups inside" has a line for each time that its parent changed from or to the selected group, on a day in the selected months: "Moved to Commercial on 1 Nov 2023", or "Came from Customers on 1 Nov 2023". That goes for teams too. A department that only opens or closes has none, and nor has any row on today's chart. One that closed in one division and reopened in another would have moved on the day that it reopened, though no invented company does that.
 - Both tables of bridges show all their columns in a window that's 1024 pixels wide.
 - A line that explains a † or a tag keeps its room while it isn't needed, so that no chart moves or changes size when it comes or goes.
 

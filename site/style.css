@@ -159,6 +159,7 @@ mark { padding: 0 0.25em; border-radius: 3px; background: var(--warning-soft); c
 .reorg-number.elsewhere { background: var(--accent); color: var(--muted-foreground); font-weight: 400; }
 
 [role=tabpanel] > .note { margin-top: 0.6rem; }
+td > .note { margin-top: 0.2rem; text-wrap: balance; }
 :where(.pin-first tr) { --row-background: var(--card); }
 .cause { display: flex; align-items: center; gap: 0.5rem; min-width: 9rem; }
 .zero { color: var(--muted-foreground); font-weight: 400; }

@@ -9,9 +9,11 @@ import ./figures/people_rows
 import ./figures/reason_rows
 import ./figures/reorg_rows
 import ./figures/sunburst
-import ./figures/wording { percent }
+import ./figures/wording { coming_or_going, percent }
 import ./invent/company { Company }
-import ./roll_call { Question, by_reason, first_day_of, listing, seats_on, tally, team_of }
+import ./roll_call {
+  Question, by_reason, first_day_of, lines_under, listing, seats_on, tally, team_of,
+}
 import ./rules/bridge { Bridge }
 import ./rules/calendar
 import ./rules/chart { Change }
@@ -116,6 +118,16 @@ test "a bridge's row, rates and all, agrees with the roll call" (asked: Case) {
     expect (row.aged_in, -row.aged_out) == (expected.aged_in, expected.aged_out)
     expect -row.other_exit == expected.other_exits
     expect ledger.moves_inside(scope, company.people, period) == expected.moves_inside
+  }
+}
+
+test "the lines that say that a row came or moved agree with the roll call" (asked: Case) {
+  company = busy_company(asked.seed)
+  group = groups[asked.seed % groups.size]
+  period = calendar.months(asked.first, asked.last)
+  for part in finding.parts(asked.scope(company, group), company.people, period) {
+    expect part.comings_and_goings.map(change => coming_or_going(change, group))
+      == lines_under(part.group.label(), company, asked.question(group))
   }
 }
 

@@ -97,6 +97,36 @@ pub fn Seat.path(self) -> List<Text> {
   ["Company", @division.label, @department.label, @team.label]
 }
 
+// Returns the name of the group above this one, or none if it has no teams.
+fn parent_of(seats: [Seat], group: Str) -> Text? {
+  path = (try seats.first_where(seat => seat.path().has(group))).path()
+  path[(try path.find(group)) - 1]
+}
+
+// Returns the lines under a row's name in "Groups inside".
+pub fn lines_under(row: Str, company: Company, question: Question) -> List<Text> {
+  var lines = List<Text>(), before: Text? = none
+  for day in first_day_of(question.months.0) - 1..first_day_of(question.months.1 + 1) {
+    now = parent_of(seats_on(company, question, day), row) else continue
+    if before is some(was) and was != now {
+      date = spoken("{time.Date.from_day_number(day)}")
+      if was == question.group { lines.push("Moved to {now} on {date}") }
+      if now == question.group { lines.push("Came from {was} on {date}") }
+    }
+
+    before = now
+  }
+
+  lines
+}
+
+// Turns 2023-03-01 into 1 Mar 2023.
+pub fn spoken(written_date: Str) -> Text {
+  date = time.Date.parse(written_date) else panic("that isn't a date")
+  names = "Jan Feb Mar Apr May Jun Jul Aug Sep Oct Nov Dec".words().list()
+  "{date.day} {names[date.month - 1]} {date.year}"
+}
+
 // Says of each team whether the group has it.
 fn members(seats: [Seat], group: Str) -> List<Bool> { seats.map(seat => seat.path().has(group)) }
 

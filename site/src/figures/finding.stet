@@ -1,7 +1,7 @@
 // The one thing that's most worth saying about a selection.
 import ../rules/bridge { Bridge }
 import ../rules/calendar { Period }
-import ../rules/history { History }
+import ../rules/history { History, ParentChange }
 import ../rules/person { Person }
 import ../rules/reasons { Reasons }
 import ../rules/scope { Scope }
@@ -10,12 +10,16 @@ import ./bridge_rows { read_the_same }
 import ./reason_rows
 import ./wording { percent, unmarked }
 
-pub data Part { group: Group, bridge: Bridge }
+pub data Part { group: Group, bridge: Bridge, comings_and_goings: List<ParentChange> }
 
 // Returns a bridge for each group that was directly inside this one at some time in the period.
 pub fn parts(scope: Scope, people: [Person], period: Period) -> List<Part> {
   scope.history.children_during(scope.group, period).map(group => {
-    Part { group, bridge: Bridge(Scope { ..scope, group }, people, period) }
+    Part {
+      group,
+      bridge: Bridge(Scope { ..scope, group }, people, period),
+      comings_and_goings: scope.history.comings_and_goings(group, scope.group, period),
+    }
   })
 }
 

@@ -1,7 +1,10 @@
 // How numbers and reasons are written.
+import ../rules/calendar
+import ../rules/history { ParentChange }
 import ../rules/person { Reason }
 import ../rules/rate { Rate }
 import ../rules/reasons { Reasons }
+import ../rules/units { Group }
 
 pub fn signed(count: Int) -> Text {
   sign = if count > 0 { "+" } else if count < 0 { "−" } else { "" }
@@ -34,6 +37,16 @@ pub fn points(difference: F64) -> Text {
 }
 
 pub fn people(count: Int) -> Text { count.with_noun("person", "people") }
+
+// Tells a change of parent from the side of `group`, which is the old parent or the new one.
+pub fn coming_or_going(change: ParentChange, group: Group) -> Text {
+  day = calendar.day_label(change.day)
+  if change.to == group {
+    "Came from {change.from.label()} on {day}"
+  } else {
+    "Moved to {change.to.label()} on {day}"
+  }
+}
 
 table verb(reason: Reason) -> Str {
   :resigned  => "resigned"

@@ -62,6 +62,11 @@ pub fn Chart.parent(self, group: Group) -> Group? {
   }
 }
 
+// Returns none for a department that has closed, or has yet to open.
+pub fn Chart.parent_if_open(self, group: Group) -> Group? {
+  if @has(group) { @parent(group) } else { none }
+}
+
 // Whether each of a group's teams is in just one of the parts, and no other team is in any.
 pub spec fn shares_out(chart: Chart, whole: Group, parts: [Group]) -> Bool {
   every team: Team {

@@ -7,6 +7,9 @@ import ./units { Group, Team, all_groups }
 // `chart` is the one in force from `day` on.
 pub data Reorg { day: Day, change: Change, chart: Chart }
 
+// `to` is a team's or a department's parent from `day` on.
+pub data ParentChange { day: Day, from: Group, to: Group }
+
 pub type History { pub readonly first: Chart, pub readonly reorgs: List<Reorg> }
   claim every later in 0..@reorgs.size {
     every earlier in 0..later { @reorgs[earlier].day < @reorgs[later].day }
@@ -115,6 +118,27 @@ pub fn History.children_during(self, group: Group, period: Period) -> List<Group
   }
 
   all_groups.filter(child => found.has(child))
+}
+
+// Returns each time in the period that `child` came under `group` from another parent, or left it
+// for one. Opening and closing are neither, unless it closes under one and reopens under another.
+pub fn History.comings_and_goings(
+  self,
+  child: Group,
+  group: Group,
+  period: Period,
+) -> List<ParentChange> {
+  var found = List<ParentChange>(), latest = @chart_on(period.eve).parent_if_open(child)
+  for at in @made_by(period.eve)..@made_by(period.last) {
+    to = @reorgs[at].chart.parent_if_open(child) else continue
+    if latest is some(from) and (from == group) != (to == group) {
+      found.push(ParentChange { day: @reorgs[at].day, from, to })
+    }
+
+    latest = to
+  }
+
+  found
 }
 
 // Whether the reorganization at this position took a team into the group, or out of it.

@@ -11,6 +11,8 @@ const addresses: List<Text> = [
   "/?group=Customers&months=22-22&service=1-1",
   "/?group=Brand&months=13-14&service=1-6",
   "/?group=Factory&months=24-26&service=1-2",
+  "/?group=Customers&months=0-59&service=1-2",
+  "/?group=Commercial&service=1-2",
 ]
 
 test "both tables of bridges show all their columns at 1024 pixels" {

@@ -3,7 +3,8 @@ import test_tabs { BrowserTab, css, open_tab, role }
 import time
 import ../invent/company { Company, invent }
 import ../roll_call {
-  Question, Tally, by_reason, first_day_of, listing, minus, plus, seats_on, tally, team_of,
+  Question, Tally, by_reason, first_day_of, lines_under, listing, minus, plus, seats_on, spoken,
+  tally, team_of,
 }
 import ../rules/person { Reason }
 import ./drawn { expect_column }
@@ -165,7 +166,8 @@ fn expect_groups_inside(tab: BrowserTab, company: Company, question: Question) {
 
   var rows = List<Text>()
   for group in inside {
-    rows.push(whole_row(group, company, Question { ..question, group }))
+    name = ([group].list() + lines_under(group, company, question)).join(" ")
+    rows.push(whole_row(name, company, Question { ..question, group }))
   }
 
   var shown = tab.texts(css("#details tbody tr"))
@@ -188,13 +190,6 @@ fn expect_people(tab: BrowserTab, company: Company, question: Question) {
     cells = line.split(',').list()
     "{cells[1]} {cells[0]} {spoken(cells[2])} {cells[3..].join(" ")}"
   })
-}
-
-// Turns 2023-03-01 into 1 Mar 2023.
-fn spoken(written_date: Str) -> Text {
-  date = time.Date.parse(written_date) else panic("that isn't a date")
-  names = "Jan Feb Mar Apr May Jun Jul Aug Sep Oct Nov Dec".words().list()
-  "{date.day} {names[date.month - 1]} {date.year}"
 }
 
 fn expect_reorganizations(tab: BrowserTab, company: Company) {

@@ -1,4 +1,5 @@
 import ../figures/bridge_rows
+import ../figures/wording { coming_or_going }
 import ../state
 import ./bridge_table { BridgeTable }
 
@@ -18,11 +19,15 @@ pub view PartsTable() {
       view name(row) {
         if state.parts.first_where(part => part.group.label() == row.label) is some(part) {
           <button class="link" on.click={state.select_group(part.group)}>{row.label}</button>
+          for change in part.comings_and_goings key change.day {
+            <p class="note">{coming_or_going(change, state.group)}</p>
+          }
         }
       }
     </BridgeTable>
     <p class="note">
       "Each group’s row is its own bridge for all the selected months, even if it had another parent for some of them. "
+      "A line under its name says when it came from another parent, or moved to one, and its figures then include time outside this group. "
       "The total is the bridge above: it leaves out transfers and redrawing between the rows, and counts each group only while it was inside this one. "
       "So a column doesn’t always add up to its total."
     </p>

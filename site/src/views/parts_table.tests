@@ -1,4 +1,4 @@
-import test_tabs { BrowserTab, css, open_tab, wait }
+import test_tabs { BrowserTab, css, open_tab, role, wait }
 import ../figures/reorg_rows { year_around }
 import ../invent/company { invent }
 import ../roll_call { Question, tally }
@@ -12,9 +12,13 @@ test "every department that was in a division has its bridge, even one that clos
   tab = open_tab("/?group=Commercial")
   whole = Question { group: "Commercial" }
   then = ["Sales", "Enterprise", "Marketing", "Brand", "Support"]
+  names =
+    then.map(it => if it == "Support" { "Support Came from Customers on 1 Nov 2023" } else { it })
   expect tab.texts(css("#details tbody tr"))
-    == then.map(group => tally(company, Question { group }).table_row(group))
-      + [tally(company, whole).table_row("Commercial total")]
+    == List.filled_by(
+      then.size,
+      at => tally(company, Question { group: then[at] }).table_row(names[at]),
+    ) + [tally(company, whole).table_row("Commercial total")]
   tab.click(css("#details button", text: "Brand"))
   tab.click("Restate on today’s chart")
   expect tab.is_visible("Brand has no teams on this chart in these months.")
@@ -174,6 +178,19 @@ test "a team says where it came from or went" {
   split = "Moved to Enterprise on 1 Aug 2024"
   expect column(open_tab("/?group=Sales"), "Group")
     == ["Retail", "Telesales", "Key accounts {split}", "Partners {split}", "Sales total"]
+}
+
+test "a line is under its row's name, a screen reader reads it, and the note explains it" {
+  set_time_limit(120s)
+  tab = open_tab("/?group=Customers&months=22-35")
+  cell = "#details tbody tr:first-child > :first-child"
+  (name, line) = (tab.bounding_box(css("{cell} button")), tab.bounding_box(css("{cell} p")))
+  expect line.y >= name.y + name.height
+  expect tab.is_visible(role(:cell, "Support Moved to Commercial on 1 Nov 2023"))
+  expect tab.has_text(
+    css("#details"),
+    "A line under its name says when it came from another parent",
+  )
 }
 
 fn adds_up(tab: BrowserTab, heading: Str) -> Bool {
