@@ -93,7 +93,9 @@ These hold for any people, charts, group, dates, length of service and ticked re
 
 - The divisions add up to the company in headcount, hires, departures, other exits and aging, and so do the departments, and the teams. At each level, transfers in equal transfers out, and the same goes for redrawing. One department's transfer out is another's transfer in, on the same day (promises.stet).
 - On any day, the headcounts of the groups directly inside one add up to its own (promises.stet).
+- If no row of "Groups inside" came or moved, the rows add up to the group's own bridge in start, hires, departures and end (finding.stet). Each coming or going that's found is true: the row had the one parent earlier in the selected months or on their eve, got the other on that day, and just one of the two is the selected group (history.stet).
 - The rows of "Groups inside" add up to the total in start, end, hires, departures, other exits, aging and person-days, as long as they hold just the group's teams from start to end. Transfers and redrawing needn't add up, but each is off by as many in as out (promises.stet). If a row joins or leaves the group in those months, any column may differ from its total.
+- The rows of "Groups inside" are just the groups that were directly under the selected one in those months or on their eve (history.stet), and each is given its own bridge (finding.stet).
 - Each row of "Groups inside", and its total, has the counts and person-days of the bridge that it's given, and adds up across (bridge_rows.stet).
 - Each month's figures for the timeline equal a count made day by day (monthly.stet). Any run of months has the same start, end, departures, transfers out, people redrawn out and person-days as its bridge. Each selected month is in just one bar (turnover.stet).
 - Any run of bands of service has the same departures, transfers out and person-days as its bridge (turnover.stet).
@@ -110,7 +112,7 @@ These hold for any people, charts, group, dates, length of service and ticked re
 
 ### Where the proofs stop
 
-The proofs cover counts and records, and not words or shapes. Of rates, they cover only the †, and that choosing reasons leaves apparent turnover alone. They don't cover the code that hands the selection from one proved function to the next: state.stet, the views and `finding.parts`.
+The proofs cover counts and records, and not words or shapes. Of rates, they cover only the †, and that choosing reasons leaves apparent turnover alone. They don't cover the code that hands the selection from one proved function to the next: state.stet and the views.
 
 They take some definitions as given, so read these as part of the claims: `happens` and `is_across_edge`, which say what each line of the bridge means; `Scope.headcount`, `Scope.counts` and the one-line checks that it calls; `Chart.allows`; and the tables of units and of bands.
 
@@ -121,7 +123,8 @@ They take some definitions as given, so read these as part of the claims: `happe
 - That a reorganization which did touch a group gets the right share of the difference.
 - The words and years of service in the lists, their filters, and the text of the CSV.
 - Reading and writing the address, and setting each reason's figures beside the other chart's.
-- That "Groups inside" lists the right groups, each with its own bridge, and that the trail names the right groups from its chart.
+- That a row which came or moved more than once has a line for each time, and the lines' words.
+- That the trail names the right groups from its chart.
 - That the total of "Groups inside" is given the selected group's bridge, and that sorting never moves or changes it.
 - A career's words and order, and its steps that aren't counted.
 - The sunburst, which does its own counting, and the list of reorganizations and the headline, with its choice of division.

@@ -1,8 +1,11 @@
 // The one thing that's most worth saying about a selection.
-import ../rules/bridge { Bridge }
+import ../rules/bridge { Bridge, is_bridge_of }
 import ../rules/calendar { Period }
-import ../rules/history { History, ParentChange }
+import ../rules/chart { shares_out }
+import ../rules/group_sums { pooled }
+import ../rules/history { History, ParentChange, children_that_keep_their_side_share_it_out }
 import ../rules/person { Person }
+import ../rules/promises { rows_that_stay_inside_add_up_to_the_total }
 import ../rules/reasons { Reasons }
 import ../rules/scope { Scope }
 import ../rules/units { Group }
@@ -12,15 +15,94 @@ import ./wording { percent, unmarked }
 
 pub data Part { group: Group, bridge: Bridge, comings_and_goings: List<ParentChange> }
 
+spec fn are_bridges_of(rows: [Part], scope: Scope, people: [Person], period: Period) -> Bool {
+  every it in rows {
+    is_bridge_of(it.bridge, Scope { ..scope, group: it.group }, people, period)
+  }
+}
+
+spec fn add_up(rows: [Part], total: Bridge) -> Bool {
+  rows.sum(it => it.bridge.start) == total.start
+    and rows.sum(it => it.bridge.count(:hire)) == total.count(:hire)
+    and rows.sum(it => it.bridge.count(:departure)) == total.count(:departure)
+    and rows.sum(it => it.bridge.end) == total.end
+}
+
 // Returns a bridge for each group that was directly inside this one at some time in the period.
 pub fn parts(scope: Scope, people: [Person], period: Period) -> List<Part> {
-  scope.history.children_during(scope.group, period).map(group => {
+  claim result.map(it => it.group) == scope.history.children_during(scope.group, period)
+  claim are_bridges_of(result, scope, people, period)
+  claim every it in result {
+    it.comings_and_goings == scope.history.comings_and_goings(it.group, scope.group, period)
+  }
+
+  // Rows that don't add up to the group's own bridge always come with a warning.
+  claim if scope.group is not :team(_) and result.all(it => it.comings_and_goings.is_empty()) {
+    every total: Bridge {
+      if is_bridge_of(total, scope, people, period) { add_up(result, total) }
+    }
+  }
+
+  inside = scope.history.children_during(scope.group, period)
+  found = inside.map(group => {
     Part {
       group,
       bridge: Bridge(Scope { ..scope, group }, people, period),
       comings_and_goings: scope.history.comings_and_goings(group, scope.group, period),
     }
   })
+
+  proof {
+    if scope.group is not :team(_) and found.all(it => it.comings_and_goings.is_empty()) {
+      prove every at, group in inside {
+        found[at].comings_and_goings.is_empty()
+          and scope.history.keeps_its_side(group, scope.group, period)
+      }
+
+      prove every day in period.eve..=period.last {
+        shares_out(scope.history.chart_on(day), scope.group, inside)
+      } by {
+        children_that_keep_their_side_share_it_out(scope.history, scope.group, period, inside, day)
+      }
+
+      prove found.map(it => it.group) == inside
+      prove every total: Bridge {
+        if is_bridge_of(total, scope, people, period) { add_up(found, total) }
+      } by {
+        their_bridges_add_up(found, total, scope, people, period)
+      }
+    }
+  }
+
+  found
+}
+
+proof fn their_bridges_add_up(
+  rows: [Part],
+  total: Bridge,
+  scope: Scope,
+  people: [Person],
+  period: Period,
+) {
+  spec groups = rows.map(it => it.group)
+
+  require are_bridges_of(rows, scope, people, period)
+  require every day in period.eve..=period.last {
+    shares_out(scope.history.chart_on(day), scope.group, groups)
+  }
+
+  claim if is_bridge_of(total, scope, people, period) { add_up(rows, total) }
+
+  (eve, last) = (period.eve, period.last)
+  rows_that_stay_inside_add_up_to_the_total(scope, groups, :hire, people, eve, last)
+  rows_that_stay_inside_add_up_to_the_total(scope, groups, :departure, people, eve, last)
+  prove rows.sum(it => it.bridge.start)
+    == groups.sum(group => Scope { ..scope, group }.headcount(people, eve))
+  prove rows.sum(it => it.bridge.end)
+    == groups.sum(group => Scope { ..scope, group }.headcount(people, last))
+  prove rows.sum(it => it.bridge.count(:hire)) == pooled(:hire, scope, groups, people, eve, last)
+  prove rows.sum(it => it.bridge.count(:departure))
+    == pooled(:departure, scope, groups, people, eve, last)
 }
 
 // Where the reader might look next.

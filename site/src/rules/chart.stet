@@ -77,6 +77,7 @@ pub spec fn shares_out(chart: Chart, whole: Group, parts: [Group]) -> Bool {
 pub fn Chart.children(self, group: Group) -> List<Group> {
   claim group is :team(_) or shares_out(self, group, result)
   claim every child in result { all_groups.has(child) and @has(child) and child != group }
+  claim every child in all_groups { result.has(child) == (@parent_if_open(child) == group) }
 
   found = all_groups.filter(child => @parent(child) == group and @has(child))
   prove every team: Team {
@@ -202,6 +203,23 @@ proof fn one_child_has(chart: Chart, group: Group, team: Team) {
   units.is_listed_once(child)
   prove children.count(it => chart.contains(it, team))
     == all_groups.count(it => it == child and chart.contains(group, team))
+}
+
+// A group's children still share it out if they're listed among groups that aren't open.
+pub proof fn closed_groups_take_no_share(chart: Chart, group: Group, listed: [Group]) {
+  require group is not :team(_)
+  require every it in all_groups {
+    if chart.has(it) { listed.has(it) == (chart.parent(it) == group) }
+  }
+
+  spec rows = all_groups.filter(it => listed.has(it))
+  claim shares_out(chart, group, rows)
+
+  prove every team: Team {
+    rows.count(it => chart.contains(it, team)) == Int(chart.contains(group, team))
+  } by {
+    one_child_has(chart, group, team)
+  }
 }
 
 pub proof fn each_level_has(chart: Chart, team: Team) {
