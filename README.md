@@ -5,7 +5,7 @@ A staffing dashboard that tells departures from transfers, and shows history und
 It's a web page with no server, written in Stet. Stet's pages are experimental, and this one has only been tried in Chromium.
 
     stet run --watch    # serves it, and prints its address (needs Node 22.15 or later)
-    stet test           # runs the tests (needs Chromium)
+    stet test           # runs the tests (needs Chromium), and with --scripts those of printing too
     stet prove          # proves the claims
 
 ## Using it
@@ -56,6 +56,7 @@ Where the brief is silent, these apply.
 - "Groups inside" ends with a total, such as "IT total". Where there's no table, there's no total. It's always the selected group's own bridge, with rates from its own counts and person-days. That's the sum of the rows, except that it leaves out transfers and redrawing between them, and counts a row only while it's inside the group. A row that comes or goes has its people redrawn in or out.
 - Under its name, a row of "Groups inside" has a line for each time that its parent changed from or to the selected group, on a day in the selected months: "Moved to Commercial on 1 Nov 2023", or "Came from Customers on 1 Nov 2023". That goes for teams too. A department that only opens or closes has none, and nor has any row on today's chart. One that closed in one division and reopened in another would have moved on the day that it reopened, though no invented company does that.
 - Both tables of bridges show all their columns in a window that's 1024 pixels wide.
+- Every bar, line, tag and legend key prints without "Background graphics", and keeps its color in a high-contrast theme. There's no layout for paper, but a chart isn't cut between sheets.
 - A line that explains a † or a tag keeps its room while it isn't needed, so that no chart moves or changes size when it comes or goes.
 
 ## What's proved
@@ -129,6 +130,7 @@ They take some definitions as given, so read these as part of the claims: `happe
 - A career's words and order, and its steps that aren't counted.
 - The sunburst, which does its own counting, and the list of reorganizations and the headline, with its choice of division.
 - The invented company, apart from the rules for its records and that its ids are in order.
+- That the charts print, and keep their colors in a high-contrast theme. The scripts in test/ print to a PDF, and have Chromium force its colors.
 - All that's drawn, and that the controls pass the right selection to the rules.
 
 Most of these are compared with a slow daily roll call, which has its own calendar and draws its own charts (site/src/roll_call.tests). Page tests do that for six companies, by reading back figures, bars, tables and the download. busy_days.tests does it for small generated companies in which hires, moves, exits and reorganizations keep falling on the same day, under any choice of reasons. Other page tests interrupt drags, go Back, resize the window, tab through the controls and click at random.

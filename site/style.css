@@ -163,3 +163,17 @@ td > .note { margin-top: 0.2rem; text-wrap: balance; }
 :where(.pin-first tr) { --row-background: var(--card); }
 .cause { display: flex; align-items: center; gap: 0.5rem; min-width: 9rem; }
 .zero { color: var(--muted-foreground); font-weight: 400; }
+
+/* Bars, keys and tags are backgrounds, which a printer would leave out, or cut between sheets. */
+main { print-color-adjust: exact; }
+.charts > :not(#sunburst) { break-inside: avoid; }
+
+/* A high-contrast theme would paint over them. They keep their colors, and get an edge in its own. */
+@media (forced-colors: active) {
+  .bar, .column > :not(.foot), .brushed, .legend i, .swatch, .reorg-number { forced-color-adjust: none; }
+  .bar, .column > div, .legend :is([class^=flow], .gap), .swatch { box-shadow: inset 0 0 0 1px CanvasText; }
+  .bar b, .bar::after { forced-color-adjust: auto; }
+
+  /* A frame round a bar's button would look like a longer bar. */
+  button.plain:has(.bar) { border: none; }
+}

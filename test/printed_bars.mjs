@@ -25,7 +25,7 @@ await withTab(async (tab) => {
   const shapes = shapesIn(await tab.print(false));
   const inColor = (color) => shapes.filter((shape) => shape.color == color);
   assert.equal(inColor(hire).length, 1, "the bridge has its bar of hires");
-  assert.equal(inColor(ink).length, 3, "the bridge has both ends, and the timeline has its key");
+  assert.equal(inColor(ink).length, 2 + 3, "the bridge has both ends, and the timeline its key, brush and brush's edges");
   assert.equal(
     inColor(departure).length,
     1 + 4 + (1 + 7) + (1 + 8),

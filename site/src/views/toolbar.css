@@ -29,6 +29,7 @@
 nav { display: flex; flex-wrap: wrap; align-items: center; color: var(--muted-foreground); }
 nav button { padding-inline: 0.4rem; font-size: 0.9rem; }
 nav [aria-current] { color: var(--foreground); font-weight: 700; }
+@media (forced-colors: active) { nav [aria-current] { color: HighlightText; } }
 
 /* Its width doesn't depend on its words, or the toolbar could wrap in the middle of a drag. */
 .filters { flex: 1 0 23rem; min-width: 0; display: flex; justify-content: end; gap: 0.4rem; }
