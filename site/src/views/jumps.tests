@@ -1,5 +1,5 @@
 // Where the page lands when a control sends the reader to another part of it.
-import test_tabs { BrowserTab, css, open_blank_tab, wait }
+import test_tabs { BrowserTab, css, open_blank_tab, role, wait }
 
 with test_tabs
 
@@ -29,4 +29,36 @@ test "on a phone or a tablet, a list opens at its start" {
   wait(1s)
   expect 0.0 <= clearance(tab, "[role=tablist]") <= 32.0
   expect tab.texts(css("#details tbody button"))[0] == first
+}
+
+// Something that's too long to show whole has to begin just below the toolbar.
+fn expect_start_in_view(tab: BrowserTab, selector: Str, window_height: Int) {
+  wait(1s)
+  (box, gap) = (tab.bounding_box(css(selector)), clearance(tab, selector))
+  expect gap >= 0.0
+  expect gap <= 16.0 or box.y + box.height <= F64(window_height)
+}
+
+const sizes = [(320, 568), (667, 375), (768, 1024), (1024, 500), (1440, 900)]
+
+// These have the shortest toolbar and the tallest.
+const addresses: List<Text> = [
+  "/?group=Commercial",
+  "/?group=Key%20accounts&service=1-5&months=0-58&reasons=resigned,dismissed,laid-off",
+]
+
+test "at any size, every jump lands on the start of what it leads to" {
+  set_time_limit(120s)
+  (width, height) = each(sizes)
+  tab = open_at(each(addresses), width, height)
+  for control in ["#bridge .flow-departure button", "#reasons tbody tr:last-child button"] {
+    tab.tap(css(control))
+    expect_start_in_view(tab, "#details", height)
+  }
+
+  tab.tap(role(:tab, "Reorganizations"))
+  tab.tap("Support moves under Commercial")
+  expect_start_in_view(tab, "#headline", height)
+  tab.tap("See the causes")
+  expect_start_in_view(tab, "#restatement", height)
 }
