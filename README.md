@@ -56,6 +56,7 @@ Where the brief is silent, these apply.
 - "Groups inside" ends with a total, such as "IT total". Where there's no table, there's no total. It's always the selected group's own bridge, with rates from its own counts and person-days. That's the sum of the rows, except that it leaves out transfers and redrawing between them, and counts a row only while it's inside the group. A row that comes or goes has its people redrawn in or out.
 - Under its name, a row of "Groups inside" has a line for each time that its parent changed from or to the selected group, on a day in the selected months: "Moved to Commercial on 1 Nov 2023", or "Came from Customers on 1 Nov 2023". That goes for teams too. A department that only opens or closes has none, and nor has any row on today's chart. One that closed in one division and reopened in another would have moved on the day that it reopened, though no invented company does that.
 - Both tables of bridges show all their columns in a window that's 1024 pixels wide.
+- Choosing a bar or a reason's count goes to the start of its list, with the tabs just clear of the toolbar, in a window of any size. "See the causes" stops clear of the toolbar too.
 - Every bar, line, tag and legend key prints without "Background graphics", and keeps its color in a high-contrast theme. There's no layout for paper, but a chart isn't cut between sheets.
 - A line that explains a † or a tag keeps its room while it isn't needed, so that no chart moves or changes size when it comes or goes.
 

@@ -6,6 +6,7 @@ import ../state
 import ./parts_table { PartsTable }
 import ./people_table { PeopleTable }
 import ./reorgs_table { ReorgsTable }
+import ./toolbar
 
 table Listing | label: Str {
   groups      | "Groups inside"
@@ -35,7 +36,8 @@ fn list_only(field: Str, value: Str) {
   @listing = :people
   @people_query = everyone.with_filter_value(field, value)
   Window.focus("details")
-  Window.scroll_into_view("details")
+  toolbar.leave_room_above("details")
+  Window.scroll_to("details")
 }
 
 pub view DetailsPanel() {

@@ -1,6 +1,12 @@
 import ../figures/wording { people_who }
 import ../state
 import ./small_base { Marked }
+import ./toolbar
+
+fn show_causes() {
+  toolbar.leave_room_above("restatement")
+  Window.scroll_into_view("restatement")
+}
 
 pub view Headline() {
   <p id="headline" tabindex="-1">
@@ -13,7 +19,7 @@ pub view Headline() {
       some(:group(group)) => <button class="link" on.click={state.select_group(group)}>
         "Look at {group.label()}"
       </button>
-      some(:restatement) => <button class="link" on.click={Window.scroll_into_view("restatement")}>
+      some(:restatement) => <button class="link" on.click={show_causes()}>
         "See the causes"
       </button>
       none => {}
