@@ -29,6 +29,7 @@ The company, group, brushes, switch and ticked reasons are kept in the address, 
 7. Choosing reasons never changes a headcount, a joiner, a transfer, a redrawing, an aging, the person-days or apparent turnover. With all four ticked, every exit is a departure.
 8. The total of "Groups inside" adds up across, and sorting never moves it or changes it.
 9. If no row of "Groups inside" says that it came or moved, the rows add up to the total in Start, Hires, Departures and End.
+10. A list that's just been asked for, or whose selection has changed, starts with its first person.
 
 Where the brief is silent, these apply.
 
@@ -57,6 +58,7 @@ Where the brief is silent, these apply.
 - Under its name, a row of "Groups inside" has a line for each time that its parent changed from or to the selected group, on a day in the selected months: "Moved to Commercial on 1 Nov 2023", or "Came from Customers on 1 Nov 2023". That goes for teams too. A department that only opens or closes has none, and nor has any row on today's chart. One that closed in one division and reopened in another would have moved on the day that it reopened, though no invented company does that.
 - Both tables of bridges show all their columns in a window that's 1024 pixels wide.
 - Choosing a bar or a reason's count goes to the start of its list, with the tabs just clear of the toolbar, in a window of any size. "See the causes" stops clear of the toolbar too.
+- The list of joiners and leavers returns to its first page whenever the company, group, months, service, chart or ticked reasons change. That includes Back, Forward, a drag that's then abandoned, and changes made while another tab is showing. Its search, filters and sorting stay. Opening a career keeps the page.
 - Every bar, line, tag and legend key prints without "Background graphics", and keeps its color in a high-contrast theme. There's no layout for paper, but a chart isn't cut between sheets.
 - A line that explains a † or a tag keeps its room while it isn't needed, so that no chart moves or changes size when it comes or goes.
 
@@ -124,6 +126,7 @@ They take some definitions as given, so read these as part of the claims: `happe
 - That each rate on the page is given its own base, and that its mark is drawn, named for screen readers and explained.
 - That a reorganization which did touch a group gets the right share of the difference.
 - The words and years of service in the lists, their filters, and the text of the CSV.
+- That a list starts with its first person, both on its first page and in the window.
 - Reading and writing the address, and setting each reason's figures beside the other chart's.
 - That a row which came or moved more than once has a line for each time, and the lines' words.
 - That the trail names the right groups from its chart.

@@ -17,7 +17,7 @@ live settled = Selection.from_address(name => router.query(name))
 
 // While a brush is being dragged the page follows it, but the address waits until it's let go.
 var preview: Selection? = none
-live shown = @preview else @settled
+pub live shown = @preview else @settled
 
 // A thumb that's dragged and put back sends no change, so its preview is never kept or dropped.
 task forget_preview {

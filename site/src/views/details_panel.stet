@@ -19,6 +19,13 @@ const everyone = Query { page_size: 10 }
 var listing = Listing.groups
 var people_query = everyone
 
+// This is outside the list's view, since the selection can change while another tab is showing.
+task return_to_first_page {
+  restart on state.shown
+
+  @people_query = @people_query.with_page(1)
+}
+
 // Back can tick all four reasons too, so this follows the state and not a button.
 task drop_other_exits_filter {
   run while not state.has_other_exits
