@@ -1,4 +1,4 @@
-import test_tabs { css, open_tab }
+import test_tabs { BrowserTab, css, open_tab, wait }
 
 with test_tabs
 
@@ -81,4 +81,34 @@ test "the longest choice of reasons is in view, and covers nothing" {
       expect not filters.any(filter => filter.overlaps(other))
     }
   }
+}
+
+fn trail(tab: BrowserTab) -> Text { tab.texts(css(".toolbar nav button")).join(" › ") }
+
+test "a department that the company never had opens at the company, with the rest of the address" {
+  tab = open_tab("/?group=Data&months=36-47&chart=today")
+  expect trail(tab) == "Company" and tab.is_checked("Restate on today’s chart")
+  expect tab.texts(css("#summary .figure"))[0] == "1,136 → 1,187"
+}
+
+test "a department that opens later, or has closed, is still shown" {
+  set_time_limit(120s)
+  for (months, headcount) in [("", "0 → 41"), ("&months=0-11", "0 → 0")] {
+    tab = open_tab("/?company=1&group=Data{months}")
+    expect trail(tab) == "Company › Technology › Data"
+    expect tab.texts(css("#summary .figure"))[0] == headcount
+  }
+
+  expect open_tab("/?group=Brand&chart=today").has_text(css("#headline"), "Brand closed on")
+}
+
+test "a wedge that's fading out after Back can't select the other company's department" {
+  set_time_limit(120s)
+  tab = open_tab("/")
+  tab.click("At end")
+  tab.click("Invent another company")
+  wait(1s)
+  tab.back()
+  tab.press_in(css(".rings g[aria-label^='Data,']"), "enter")
+  expect trail(tab) == "Company" and tab.has_text(css(".masthead"), "Fernhill Robotics")
 }
