@@ -1,4 +1,5 @@
 // All that the analyst has chosen, and how it's written in the page's address.
+import ./invent/company { history_of }
 import ./rules/calendar { Period }
 import ./rules/person { Reason }
 import ./rules/reasons { Reasons, all_reasons }
@@ -21,6 +22,7 @@ pub fn Run.size(self) -> Int { @last - @first + 1 }
 pub const all_months = Run { first: 0, last: calendar.month_count - 1 }
 pub const all_bands = Run { first: 0, last: Band.all.size - 1 }
 
+// The group is always one that this company has had.
 pub data Selection {
   seed: u32 = 0,
   group: Group = :company,
@@ -28,7 +30,7 @@ pub data Selection {
   bands: Run = all_bands,
   is_restated: Bool = false,
   reasons: Reasons = all_reasons,
-}
+} where history_of(seed).ever_has(group)
 
 pub fn period_of(months: Run) -> Period { calendar.months(months.first, months.last) }
 

@@ -19,9 +19,7 @@ pub view Headline() {
       some(:group(group)) => <button class="link" on.click={state.select_group(group)}>
         "Look at {group.label()}"
       </button>
-      some(:restatement) => <button class="link" on.click={show_causes()}>
-        "See the causes"
-      </button>
+      some(:restatement) => <button class="link" on.click={show_causes()}>"See the causes"</button>
       none => {}
     }
   </p>
