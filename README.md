@@ -30,6 +30,7 @@ The company, group, brushes, switch and ticked reasons are kept in the address, 
 8. The total of "Groups inside" adds up across, and sorting never moves it or changes it.
 9. If no row of "Groups inside" says that it came or moved, the rows add up to the total in Start, Hires, Departures and End.
 10. A list that's just been asked for, or whose selection has changed, starts with its first person.
+11. The selected group is always one that this company has had.
 
 Where the brief is silent, these apply.
 
@@ -48,6 +49,7 @@ Where the brief is silent, these apply.
 - While a reason is unticked, the bridge, both tables of bridges, the list, the CSV and careers have "Other exits", and the two turnover charts leave those people out. The toolbar, the headline, a career's note and the definitions name the ticked reasons. With all four ticked, "Other exits" appears nowhere, and the list drops that filter.
 - "Why people left" always has all four reasons, and ticking changes none of its figures. The other chart's count and rate are each amber if they differ as they're written. Only the shown chart's count lists its people, since the list is of that chart.
 - While a reason is unticked, the address has the ticked ones, as in `reasons=resigned,retired`. The other words are `dismissed` and `laid-off`. Order and repeats don't matter, unknown words are ignored, and if none is left, all four count. The choice outlasts drilling, brushing, the switch and inventing another company. Choosing a reorganization from its list resets it.
+- An address that names a department which the company never had opens at the company, as an unknown name does, and keeps its other parts. A department that has closed, or opens later, is still shown.
 - A rate's base is small below ten person-years, that is, at 3,652 person-days or fewer. Such a rate is still shown, with a † that a line nearby explains, and still sorts by its number. A bar has its † at its foot, and a dot inside it. A dash has no mark, and nor has a difference in points.
 - The headline says that a group reads the same on both charts when their two rows in the table of redrawing have the same figures, and so have both sides of "Why people left". A mark isn't a figure: if two equal rates differ only in their marks, the summary shows both, without amber. The company and a closed department have headlines of their own.
 - While a reason is unticked, the company's headline names the division with the highest turnover on the chart that's shown, or says that nobody left for a ticked reason. Rates are compared before rounding, and a tie goes to the first in the alphabet. A division with a dash for its rate is passed over.
@@ -73,6 +75,7 @@ These hold for any people, charts, group, dates, length of service and ticked re
 - A split, a merger or a new parent moves just the teams or the department that it names. A split changes no group but its two departments, and a merger leaves no team behind (chart.stet).
 - Each chart is the one before it with one change, and is in force from that change's day until the next one's (history.stet).
 - The trail is read from a chart that has the selected group, if any chart in the history being shown has it (history.stet).
+- Choosing a group selects it if the company has had it, and otherwise the company, and changes nothing else in the selection (site/src/selection.stet).
 - Months are the calendar's, and bands of service have no gaps or overlaps (calendar.stet, service.stet).
 
 **The bridge**
@@ -141,7 +144,7 @@ Most of these are compared with a slow daily roll call, which has its own calend
 
 ## What's checked as it runs
 
-The page panics, and doesn't show a wrong figure, if it's asked for months or bands that are backward or out of range, or if an invented move, exit or reorganization is refused. So does a career, if the bridge counts something that matches nothing on the person's record, or no band's edge. Nonsense in the address gets a default first.
+The page panics, and doesn't show a wrong figure, if it's asked for months or bands that are backward or out of range, or if an invented move, exit or reorganization is refused. So does a career, if the bridge counts something that matches nothing on the person's record, or no band's edge. Each new selection is checked to have a group that its company has had. Nonsense in the address gets a default first.
 
 ## The code
 

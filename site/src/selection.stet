@@ -32,6 +32,15 @@ pub data Selection {
   reasons: Reasons = all_reasons,
 } where history_of(seed).ever_has(group)
 
+// An address can name another company's department, and so can a wedge that's fading out.
+pub fn Selection.with_group(self, wanted: Group) -> Selection {
+  claim result == Selection { ..self, group: result.group }
+  claim result.group == wanted
+    or (result.group == :company and not history_of(@seed).ever_has(wanted))
+
+  Selection { ..self, group: if history_of(@seed).ever_has(wanted) { wanted } else { :company } }
+}
+
 pub fn period_of(months: Run) -> Period { calendar.months(months.first, months.last) }
 
 pub fn service_of(bands: Run) -> Service { service.bands(bands.first, bands.last) }
@@ -61,14 +70,15 @@ pub fn Selection.address(self) -> Href {
 pub fn Selection.from_address(query: fn(Str) -> Text?) -> Selection {
   usual = Selection {}
   label = query("group")
-  Selection {
+  rest = Selection {
     seed: read_seed(query("company")) else usual.seed,
-    group: all_groups.first_where(group => group.label() == label) else usual.group,
     months: read_run(query("months"), all_months) else usual.months,
     bands: read_run(query("service"), all_bands) else usual.bands,
     is_restated: query("chart") == "today",
     reasons: read_reasons(query("reasons")) else usual.reasons,
   }
+
+  rest.with_group(all_groups.first_where(group => group.label() == label) else usual.group)
 }
 
 fn read_reasons(text: Text?) -> Reasons? {

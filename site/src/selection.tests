@@ -1,3 +1,5 @@
+import ./rules/units { Department, Team }
+
 fn read(pairs: [(Text, Text)]) -> Selection {
   Selection.from_address(name => pairs.first_where(pair => pair.0 == name)?.1)
 }
@@ -25,6 +27,20 @@ test "nonsense in an address is ignored" {
   name = each("company", "group", "months", "service", "chart", "reasons")
   expect read([(name, each("", "x", "-1", "3-", "0-60", "1--2", "99999999999999999999"))])
     == Selection {}
+}
+
+test "an address selects a department exactly when its company has had it" (seed: u32) {
+  history = history_of(seed)
+  for department in Department.all {
+    has_opened = Team.all.any(team => team.first_department == department)
+      or history.reorgs.any(reorg => reorg.change is :split(_, opened, _) and opened == department)
+    expect read([("company", "{seed}"), ("group", Text(department.label)), ("chart", "today")])
+      == Selection {
+        seed,
+        group: if has_opened { :department(department) } else { :company },
+        is_restated: true,
+      }
+  }
 }
 
 test "the ticked reasons read back from the address that's written for them" (ticked: Reasons) {

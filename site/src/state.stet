@@ -107,7 +107,7 @@ pub fn keep_preview() { show(copy @shown) }
 
 pub fn drop_preview() { @preview = none }
 
-pub fn select_group(chosen: Group) { show(Selection { ..@shown, group: chosen }) }
+pub fn select_group(chosen: Group) { show(@shown.with_group(chosen)) }
 
 pub fn set_restated(is_on: Bool) { show(Selection { ..@shown, is_restated: is_on }) }
 
@@ -123,7 +123,7 @@ pub fn tick_all_reasons() { show(Selection { ..@shown, reasons: all_reasons }) }
 
 // Shows everyone who was in a group in those months, on the charts of the time.
 pub fn look_back(chosen: Group, run: Run) {
-  show(Selection { seed: @seed, group: chosen, months: run })
+  show(Selection { seed: @seed, months: run }.with_group(chosen))
 }
 
 pub fn picture_end(is_end: Bool) { @is_picturing_end = is_end }
