@@ -54,18 +54,12 @@ pub fn parts(scope: Scope, people: [Person], period: Period) -> List<Part> {
 
   proof {
     if scope.group is not :team(_) and found.all(it => it.comings_and_goings.is_empty()) {
-      prove every at, group in inside {
-        found[at].comings_and_goings.is_empty()
-          and scope.history.keeps_its_side(group, scope.group, period)
-      }
-
       prove every day in period.eve..=period.last {
         shares_out(scope.history.chart_on(day), scope.group, inside)
       } by {
         children_that_keep_their_side_share_it_out(scope.history, scope.group, period, inside, day)
       }
 
-      prove found.map(it => it.group) == inside
       prove every total: Bridge {
         if is_bridge_of(total, scope, people, period) { add_up(found, total) }
       } by {

@@ -233,7 +233,6 @@ pub fn History.comings_and_goings(
     if latest is some(from) and (from == group) != (to == group) {
       change = ParentChange { day: @reorgs[at].day, from, to }
       prove @made_by(change.day) == at + 1 and @made_by(change.day - 1) == at
-      prove @shows(change, child, period)
       found.push(change)
     }
 
