@@ -121,7 +121,7 @@ These hold for any people, charts, group, dates, length of service and ticked re
 
 The proofs cover counts and records, and not words or shapes. Of rates, they cover only the †, and that choosing reasons leaves apparent turnover alone. They don't cover the code that hands the selection from one proved function to the next: state.stet and the views.
 
-They take some definitions as given, so read these as part of the claims: `happens` and `is_across_edge`, which say what each line of the bridge means; `Scope.headcount`, `Scope.counts` and the one-line checks that it calls; `Chart.allows`; and the tables of units and of bands.
+They take some definitions as given, so read these as part of the claims: `happens` and `is_across_edge`, which say what each line of the bridge means; `Scope.headcount`, `Scope.counts` and the one-line checks that it calls; `Chart.allows`, `Chart.parent_if_open` and `History.ever_has`; and the tables of units and of bands.
 
 ## What's only tested
 
@@ -148,6 +148,6 @@ The page panics, and doesn't show a wrong figure, if it's asked for months or ba
 
 ## The code
 
-In site/src, rules/ does the counting, invent/ makes the company, figures/ turns counts into shapes, rows and sentences, state.stet follows the address, and views/ draws.
+In site/src, rules/ does the counting, invent/ makes the company, figures/ turns counts into shapes, rows and sentences, state.stet follows the address, and views/ draws. The two scripts in test/ drive Chromium from Node, since a page test can't print to a PDF or force colors.
 
 It uses Stet's look, data_table, range_slider, combobox, tabs, dialog, tooltips and icons. Stet has no part for charts, so those are drawn here. It leaves out tree_view, since the sunburst is the tree and the groups inside one need a table's columns, and shortcuts, since the page has no commands beyond its controls.
