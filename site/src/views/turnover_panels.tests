@@ -75,7 +75,7 @@ test "a year is shown by month, and pointing at one reads it out" {
 }
 
 test "a group with nobody in it has no rates" {
-  expect open_tab("/?group=Data").texts(css("#leavers .legend b")) == ["–", "–", "–"]
+  expect open_tab("/?group=Brand&months=24-35").texts(css("#leavers .legend b")) == ["–", "–", "–"]
 }
 
 test "the switch restates both turnover charts" {
