@@ -41,3 +41,11 @@ test "with a length of service, people age in and out, and each bar starts where
     expect percentage(tab, bar, "--base").is_near(F64(base) * unit, 0.01)
   }
 }
+
+test "each end of the bridge has a tip with its day, even a leap day" {
+  tab = open_tab("/?months=25-25")
+  expect tab.attribute(css("#bridge li:first-child .track"), "data-tip")
+    == "At the close of 31 Jan 2024"
+  expect tab.attribute(css("#bridge li:last-child .track"), "data-tip")
+    == "At the close of 29 Feb 2024"
+}

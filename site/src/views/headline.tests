@@ -55,3 +55,31 @@ test "with a reason unticked, the company's headline names the highest turnover 
   tab.visit("/?reasons=laid-off&months=12-23")
   expect tab.is_visible("Nobody in this selection left for that reason.")
 }
+
+test "the company's headline only blames redrawing on the chart that has some" {
+  tab = open_tab("/?months=36-47")
+  expect tab.texts(css("#headline span")) == [
+    "The Corporate division seems to lose 43.2% of its people a year, but 7.2% leave the company. The rest transfer or are redrawn.",
+  ]
+  expect tab.texts(css("#headline button")) == ["Look at Corporate"]
+  tab.click("Restate on today’s chart")
+  expect tab.texts(css("#headline span")) == [
+    "The Corporate division seems to lose 16.3% of its people a year, but 6.8% leave the company. The rest transfer.",
+  ]
+  expect tab.texts(css("#headline button")) == ["Look at Corporate"]
+}
+
+test "if no division's turnover is inflated, there's nothing to look at" {
+  tab = open_tab("/?months=23-23")
+  expect tab.texts(css("#headline"))
+    == ["No division’s turnover is inflated by transfers or redrawing here."]
+  expect tab.count(css("#headline button")) == 0
+}
+
+test "a group that has nobody on today's chart says so, and offers the causes" {
+  tab = open_tab("/?company=4&group=Software&months=32-32&service=1-1")
+  expect tab.texts(css("#headline > span")) == [
+    "Software had turnover of 264.7%†, but has nobody to count on today’s chart. The difference comes only from redrawing.",
+  ]
+  expect tab.texts(css("#headline button")) == ["See the causes"]
+}

@@ -215,3 +215,20 @@ test "around any reorganization, the rows add up to the total, or one says that 
     tab.close()
   }
 }
+
+test "a sorted row keeps its own line, and leads to its own group" {
+  set_time_limit(120s)
+  tab = open_tab("/?group=Customers&months=0-59")
+  tab.click(css("#details th button", text: "Group"))
+  expect column(tab, "Group") == [
+    "Field",
+    "Logistics Came from Operations on 1 Dec 2025",
+    "Support Moved to Commercial on 1 Nov 2023",
+    "Training",
+    "Customers total",
+  ]
+  tab.click(css("#details button", text: "Logistics"))
+  split = "Moved to Sourcing on 1 Aug 2022"
+  expect column(tab, "Group")
+    == ["Buying {split}", "Planning {split}", "Transport", "Warehouse", "Logistics total"]
+}

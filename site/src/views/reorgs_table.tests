@@ -16,3 +16,16 @@ test "a reorganization leads to the group that it emptied, as it was at the time
   tab.click("Support moves under Commercial")
   expect tab.texts(css(".hub span")) == ["Customers"]
 }
+
+test "a sorted reorganization keeps its number, and leads to its own group and months" {
+  set_time_limit(120s)
+  tab = open_tab("/")
+  tab.click(role(:tab, "Reorganizations"))
+  tab.click(css("#details th button", text: "People redrawn"))
+  expect tab.texts(css("#details .reorg-number")) == ["2", "1", "5", "7", "4", "6", "3"]
+  expect tab.texts(css("#details tbody tr > :last-child"))
+    == ["29", "33", "34", "42", "61", "77", "116"]
+  tab.click("Logistics moves under Customers")
+  expect tab.address() == "/?company=0&group=Operations&months=41-52&service=0-6&chart=then"
+  expect tab.texts(css("#summary .figure"))[..3] == ["282 → 216", "11.5%", "42.6%"]
+}

@@ -119,3 +119,19 @@ test "the hub stops naming a wedge that has gone from under the pointer" {
   tab.hover(css("h1"))
   expect tab.texts(css(".hub")) == ["0 Enterprise"]
 }
+
+test "the notes say which day and which chart are pictured" {
+  set_time_limit(120s)
+  tab = open_tab("/?group=Customers")
+  expect tab.texts(css("#sunburst .note")) == [
+    "The staff of 31 Dec 2022, on that day’s chart. Choose a wedge to drill in.",
+    "Hatched teams sit elsewhere today, and wear their new division’s color.",
+  ]
+  tab.click("At end")
+  tab.click("Restate on today’s chart")
+  expect tab.texts(css("#sunburst .note")) == [
+    "The staff of 31 Dec 2024, placed on today’s chart. Choose a wedge to drill in.",
+    "Hatched teams sat elsewhere then, and wear their old division’s color.",
+  ]
+  expect tab.texts(css(".hub b")) == ["150"]
+}

@@ -101,3 +101,11 @@ test "the line about tags shows only when there are some, and moves no chart" {
   expect not tab.screen().contains("Tags count people")
   expect tab.bounding_boxes(css(".plot")) == before
 }
+
+test "quarters are named for up to 24 months, and after that only years are" {
+  (months, labels) =
+    each(("1-24", "2022,Q2,Q3,Q4,2023,Q2,Q3,Q4,2024"), ("1-25", "2022,,,,2023,,,,2024"))
+  tab = open_tab("/?months={months}")
+  expect tab.count(css("#leavers .column")) == 9
+  expect tab.texts(css("#leavers .labels span")).join(",") == labels
+}
