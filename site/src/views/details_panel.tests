@@ -1,5 +1,6 @@
-import test_tabs { BrowserTab, css, open_tab, role, wait }
+import test_tabs { BrowserTab, css, open_tab, role }
 import ./drawn { point_at_cell }
+import ./tables { search }
 
 with test_tabs
 
@@ -68,8 +69,7 @@ test "any change of selection, Back and Forward reset the list's page, and nothi
   tab.click(css("#bridge .flow-hire button"))
   tab.click(css("#details th button", text: "Name"))
   tab.type(css("#details .table-page-size select"), "25")
-  tab.type(css("#details input[type=search]"), "a")
-  wait(1s)
+  search(tab, "a")
   expect_first_page_after(tab, is_list_hidden, () => make(tab, change))
   expect_first_page_after(tab, is_list_hidden, () => tab.back())
   expect_first_page_after(tab, is_list_hidden, () => tab.forward())

@@ -8,6 +8,7 @@ import ../roll_call {
 }
 import ../rules/person { Reason }
 import ./drawn { expect_column }
+import ./tables { downloaded_rows }
 
 with test_tabs
 
@@ -183,8 +184,7 @@ fn whole_row(label: Str, company: Company, question: Question) -> Text {
 
 fn expect_people(tab: BrowserTab, company: Company, question: Question) {
   tab.click(role(:tab, "Joiners and leavers"))
-  tab.click("Download CSV")
-  saved = tab.downloads()[0].text().lines()[1..].map(line => Text(line))
+  saved = downloaded_rows(tab)
   expect saved.sorted() == listing(company, question).sorted()
   expect tab.texts(css("#details tbody tr")) == saved[..min(saved.size, 10)].map(line => {
     cells = line.split(',').list()

@@ -4,6 +4,7 @@ import ../invent/company { invent }
 import ../roll_call { Question, tally }
 import ../rules/units { all_groups }
 import ./drawn { point_at_cell }
+import ./tables { column }
 
 with test_tabs
 
@@ -30,11 +31,6 @@ test "every department that was in a division has its bridge, even one that clos
 }
 
 fn last_row(tab: BrowserTab) -> Text? { tab.texts(css("#details tbody tr")).last() }
-
-fn column(tab: BrowserTab, heading: Str) -> List<Text> {
-  at = tab.texts(css("#details thead th")).find(heading) else panic("there's no such column")
-  tab.texts(css("#details tbody tr > :nth-child({at + 1})"))
-}
 
 test "the table ends with a total that isn't a link, and whose rates aren't averages" {
   tab = open_tab("/?group=IT&months=24-35")

@@ -1,6 +1,7 @@
-import test_tabs { css, open_tab, role, wait }
+import test_tabs { BrowserTab, css, open_tab, role }
 import ../invent/company { invent }
 import ../roll_call { Question, tally }
+import ./tables { download, downloaded_rows, search }
 
 with test_tabs
 
@@ -18,8 +19,7 @@ test "the download has every page of what's listed, on the chart that's shown" {
   it = tally(invent(0), Question { group: "Customers", is_restated: true })
   tab = open_tab("/?group=Customers&chart=today")
   tab.click("Departures: {it.departures} people")
-  tab.click("Download CSV")
-  expect tab.downloads()[0].text().lines().size == it.departures + 1
+  expect downloaded_rows(tab).size == it.departures
 }
 
 test "an empty list says so" {
@@ -46,9 +46,7 @@ test "a name opens that person's career, which goes if the selection changes und
 fn lines_about(name: Str, address: Str) -> List<Text> {
   tab = open_tab(address)
   tab.click(role(:tab, "Joiners and leavers"))
-  tab.click("Download CSV")
-  latest = tab.downloads().last() else panic("nothing was downloaded")
-  latest.text().lines().filter_map(line => Text(try line.cut_text(",{name},").1))
+  downloaded_rows(tab).filter_map(line => Text(try line.cut_text(",{name},").1))
 }
 
 test "someone who moves inside Sales on the day that it splits neither joins nor leaves" {
@@ -71,16 +69,14 @@ test "searching for what any cell says finds its row" {
   cells = tab.texts(first)
   expect cells.last() == "0.0"
   for cell in cells {
-    tab.type(css("#details input[type=search]"), cell)
-    wait(1s)
+    search(tab, cell)
     expect tab.texts(first) == cells
   }
 }
 
 // Returns the name, id, date and line of the bridge of each row that's found.
-fn search(tab: test_tabs.BrowserTab, words: Str) -> List<Text> {
-  tab.type(css("#details input[type=search]"), words)
-  wait(1s)
+fn found_by(tab: BrowserTab, words: Str) -> List<Text> {
+  search(tab, words)
   tab.texts(css("#details tbody tr > :nth-child(-n + 4)")).chunks(4).map(row => row.join(", "))
 }
 
@@ -89,18 +85,11 @@ test "namesakes are told apart by their ids, which the search finds" {
   tab.click(role(:tab, "Joiners and leavers"))
   (first, second) =
     ("Anders Jensen, 1394, 28 Nov 2023, Hires", "Anders Jensen, 1512, 28 Jun 2024, Hires")
-  expect search(tab, "Anders Jensen").filter(row => row.ends_with("Hires")) == [first, second]
-  expect search(tab, "1512") == [second]
+  expect found_by(tab, "Anders Jensen").filter(row => row.ends_with("Hires")) == [first, second]
+  expect found_by(tab, "1512") == [second]
 }
 
-// Returns the lines of the CSV for what's listed, without its headings.
-fn download(tab: test_tabs.BrowserTab) -> List<Text> {
-  tab.click("Download CSV")
-  latest = tab.downloads().last() else panic("nothing was downloaded")
-  latest.text().lines()[1..].map(line => Text(line))
-}
-
-fn offers_other_exits(tab: test_tabs.BrowserTab) -> Bool {
+fn offers_other_exits(tab: BrowserTab) -> Bool {
   tab.click(css("#details button:not(th *)", showing: "Counted under"))
   is_offered = tab.count(css("#details label", showing: "Other exits")) == 1
   tab.press("escape")
@@ -110,13 +99,13 @@ fn offers_other_exits(tab: test_tabs.BrowserTab) -> Bool {
 test "ticking all four reasons drops a filter for other exits, for good" {
   tab = open_tab("/?group=Operations&reasons=resigned")
   tab.click("Other exits: 64 people")
-  expect download(tab).map(line => line.contains(",Other exits,")) == List.filled(64, true)
+  expect downloaded_rows(tab).map(line => line.contains(",Other exits,")) == List.filled(64, true)
   expect offers_other_exits(tab)
   tab.click("Count all four reasons")
-  expect download(tab).size == 235
+  expect downloaded_rows(tab).size == 235
   expect not offers_other_exits(tab) and not tab.screen().contains("Other exits")
   tab.back()
-  expect download(tab).size == 235
+  expect downloaded_rows(tab).size == 235
 }
 
 test "that filter is dropped by Forward too, while the list is out of sight, but no other is" {
@@ -128,7 +117,7 @@ test "that filter is dropped by Forward too, while the list is out of sight, but
   tab.click(role(:tab, "Groups inside"))
   tab.forward()
   tab.click(role(:tab, "Joiners and leavers"))
-  expect download(tab).size == listed
+  expect downloaded_rows(tab).size == listed
 }
 
 test "a reason's count lists just its people, whether or not it's ticked" {
@@ -137,7 +126,7 @@ test "a reason's count lists just its people, whether or not it's ticked" {
   tab.click("Hires: 90 people")
   tab.click("Laid off: 43 people")
   expect tab.texts(css("#details tbody tr > :nth-child(3)")) == List.filled(10, Text("15 Mar 2024"))
-  saved = download(tab)
+  saved = downloaded_rows(tab)
   expect saved.size == 43
   expect saved.all(it => it.contains(",2024-03-15,{line},") and it.contains(",Laid off,"))
   expect tab.downloads()[0]
@@ -146,14 +135,14 @@ test "a reason's count lists just its people, whether or not it's ticked" {
     .ends_with("Id,Name,Date,Counted under,From,To,Years of service")
   for (button, count) in [("Resigned", 51), ("Dismissed", 18), ("Retired", 3), ("Hires", 90)] {
     tab.click("{button}: {count} people")
-    expect download(tab).size == count
+    expect downloaded_rows(tab).size == count
   }
 }
 
 test "a count of nobody lists nobody, until the filter is reset" {
   tab = open_tab("/?months=12-23")
   tab.click("Laid off: 0 people")
-  expect download(tab).is_empty()
+  expect downloaded_rows(tab).is_empty()
   tab.click("Reset")
   expect tab.count(css("#details tbody .swatch")) == 10
 }
@@ -162,8 +151,7 @@ test "a count of nobody lists nobody, until the filter is reset" {
 test "the CSV has its name, a byte order mark, and CR LF after each line" {
   tab = open_tab("/?group=Sales&months=31-31")
   tab.click(css("#bridge .flow-departure button"))
-  tab.click("Download CSV")
-  [file] = tab.downloads() else panic("there should be one download")
+  file = download(tab)
   expect file.name == "joiners-and-leavers.csv"
   expect file.text()
     == "\u{feff}Id,Name,Date,Counted under,From,To,Years of service\r\n"

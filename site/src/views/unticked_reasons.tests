@@ -1,5 +1,6 @@
 // What the rest of the page shows while a reason is unticked.
 import test_tabs { BrowserTab, css, open_tab, role }
+import ./tables { column }
 
 with test_tabs
 
@@ -9,11 +10,6 @@ const resignations = "/?group=Operations&reasons=resigned"
 fn figures(tab: BrowserTab) -> List<Text> { tab.texts(css("#summary .figure"))[1..4].list() }
 
 fn bridge(tab: BrowserTab) -> Text { tab.texts(css("#bridge li")).join(", ") }
-
-fn column(tab: BrowserTab, panel: Str, heading: Str) -> List<Text> {
-  at = tab.texts(css("{panel} thead th")).find(heading) else panic("there's no such column")
-  tab.texts(css("{panel} tbody tr > :nth-child({at + 1})"))
-}
 
 test "turnover counts only the ticked reasons, and the bridge has a line for the rest" {
   tab = open_tab(resignations)
@@ -28,10 +24,10 @@ test "both tables have a column for other exits, and each share follows the tick
   tab = open_tab(resignations)
   headings = ["Departures", "Other exits", "Turnover"]
   expect tab.texts(css("#restatement .reorg-number")) == ["5", "6"]
-  expect headings.map(it => column(tab, "#restatement", it)[1]) == ["−5", "0", "−0.3 pts"]
-  expect headings.map(it => column(tab, "#restatement", it)[2]) == ["+16", "+9", "−0.6 pts"]
-  expect column(tab, "#details", "Group")[0] == "Factory"
-  expect headings.map(it => column(tab, "#details", it)[0]) == ["−26", "−54", "10.6%"]
+  expect headings.map(it => column(tab, it, panel: "#restatement")[1]) == ["−5", "0", "−0.3 pts"]
+  expect headings.map(it => column(tab, it, panel: "#restatement")[2]) == ["+16", "+9", "−0.6 pts"]
+  expect column(tab, "Group")[0] == "Factory"
+  expect headings.map(it => column(tab, it)[0]) == ["−26", "−54", "10.6%"]
 }
 
 test "the turnover charts leave other exits out of their bars, dots and axes" {
