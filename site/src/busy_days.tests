@@ -12,7 +12,7 @@ import ./figures/sunburst
 import ./figures/wording { coming_or_going, percent }
 import ./invent/company { Company }
 import ./roll_call {
-  Question, by_reason, first_day_of, lines_under, listing, seats_on, tally, team_of,
+  Question, Tally, by_reason, first_day_of, lines_under, listing, seats_on, tally, team_of,
 }
 import ./rules/bridge { Bridge }
 import ./rules/calendar
@@ -108,15 +108,13 @@ fn Case.question(self, group: Group) -> Question {
 test "a bridge's row, rates and all, agrees with the roll call" (asked: Case) {
   company = busy_company(asked.seed)
   period = calendar.months(asked.first, asked.last)
-  columns =
-    "start hire transfer_in redrawn_in departure transfer_out redrawn_out end turnover apparent"
+  columns = "start hire transfer_in redrawn_in aged_in departure other_exit transfer_out "
+    + "redrawn_out aged_out end turnover apparent"
   for group in groups {
     (scope, expected) = (asked.scope(company, group), tally(company, asked.question(group)))
     row = bridge_rows.row("Row", Bridge(scope, company.people, period))
     expect "Row {columns.words().list().map(field => row.cell(field)).join(" ")}"
-      == expected.table_row("Row")
-    expect (row.aged_in, -row.aged_out) == (expected.aged_in, expected.aged_out)
-    expect -row.other_exit == expected.other_exits
+      == Tally { ..expected, shows_aging: true, shows_other_exits: true }.table_row("Row")
     expect ledger.moves_inside(scope, company.people, period) == expected.moves_inside
   }
 }

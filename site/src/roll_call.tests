@@ -16,6 +16,13 @@ pub data Question {
   unticked: List<Reason> = [],
 }
 
+const band_edges = [0, 183, 365, 730, 1096, 1826, 3652, 99_999]
+
+// Returns the `days_served` of the bands at these positions, and those between them.
+pub fn days_served_in(first_band: Int, last_band: Int) -> (Int, Int) {
+  (band_edges[first_band], band_edges[last_band + 1])
+}
+
 fn Question.sets_aside(self, person: Person) -> Bool {
   @unticked.any(reason => person.reason_for_leaving == reason)
 }
@@ -38,6 +45,9 @@ pub data Tally {
   aged_out: Int = 0,
   moves_inside: Int = 0,
   person_days: Int = 0,
+  // A bridge only has these lines if a length of service is selected, or a reason is unticked.
+  shows_aging: Bool,
+  shows_other_exits: Bool,
 }
 
 pub fn Tally.rate(self, count: Int) -> F64 { F64(count) / (F64(@person_days) / 365.25) * 100.0 }
@@ -109,7 +119,7 @@ pub fn lines_under(row: Str, company: Company, question: Question) -> List<Text>
   for day in first_day_of(question.months.0) - 1..first_day_of(question.months.1 + 1) {
     now = parent_of(seats_on(company, question, day), row) else continue
     if before is some(was) and was != now {
-      date = spoken("{time.Date.from_day_number(day)}")
+      date = date_in_words("{time.Date.from_day_number(day)}")
       if was == question.group { lines.push("Moved to {now} on {date}") }
       if now == question.group { lines.push("Came from {was} on {date}") }
     }
@@ -121,8 +131,8 @@ pub fn lines_under(row: Str, company: Company, question: Question) -> List<Text>
 }
 
 // Turns 2023-03-01 into 1 Mar 2023.
-pub fn spoken(written_date: Str) -> Text {
-  date = time.Date.parse(written_date) else panic("that isn't a date")
+pub fn date_in_words(iso_date: Str) -> Text {
+  date = time.Date.parse(iso_date) else panic("that isn't a date")
   names = "Jan Feb Mar Apr May Jun Jul Aug Sep Oct Nov Dec".words().list()
   "{date.day} {names[date.month - 1]} {date.year}"
 }
@@ -152,7 +162,11 @@ pub fn tally(company: Company, question: Question) -> Tally {
   inside = members_by_day(company, question, eve, last)
   ever_inside = Team.all.filter(team => inside.any(day => day[Int(team)]))
   (least, below) = question.days_served
-  var found = Tally {}
+  var found = Tally {
+    shows_aging: question.days_served != (0, 99_999),
+    shows_other_exits: not question.unticked.is_empty(),
+  }
+
   for person in company.people {
     if not person.stints.any(stint => ever_inside.has(stint.team)) { continue }
     for index, stint in person.stints {
@@ -305,26 +319,28 @@ fn place(company: Company, question: Question, standing: Standing) -> Text? {
   seats_on(company, question, standing.chart_day)[Int(team)].path()[1..].join(" › ")
 }
 
-pub fn plus(count: Int) -> Text {
-  if count == 0 { "0" } else { "+{count.with_commas()}" }
+pub fn signed(count: Int) -> Text {
+  if count == 0 { return "0" }
+  if count > 0 { "+{count.with_commas()}" } else { "−{(-count).with_commas()}" }
 }
 
-pub fn minus(count: Int) -> Text {
-  if count == 0 { "0" } else { "−{count.with_commas()}" }
+// The bridge from left to right, with its leavers negative.
+pub fn Tally.lines(self) -> List<Int> {
+  var lines: List<Int> = [@start, @hires, @transfers_in, @redrawn_in]
+  if @shows_aging { lines.push(@aged_in) }
+  lines.push(-@departures)
+  if @shows_other_exits { lines.push(-@other_exits) }
+  lines.append([-@transfers_out, -@redrawn_out])
+  if @shows_aging { lines.push(-@aged_out) }
+  lines + [@end]
 }
 
-// A bridge as it's written from left to right, when every length of service is selected.
+// The same, as the page writes it.
 pub fn Tally.written(self) -> List<Text> {
-  [
-    @start.with_commas(),
-    plus(@hires),
-    plus(@transfers_in),
-    plus(@redrawn_in),
-    minus(@departures),
-    minus(@transfers_out),
-    minus(@redrawn_out),
-    @end.with_commas(),
-  ]
+  var cells = @lines().map(signed)
+  cells[0] = @start.with_commas()
+  cells[cells.size - 1] = @end.with_commas()
+  cells
 }
 
 pub fn Tally.table_row(self, label: Str) -> Text {

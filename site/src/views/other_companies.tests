@@ -3,16 +3,14 @@ import test_tabs { BrowserTab, css, open_tab, role }
 import time
 import ../invent/company { Company, invent }
 import ../roll_call {
-  Question, Tally, by_reason, first_day_of, lines_under, listing, minus, plus, seats_on, spoken,
-  tally, team_of,
+  Question, Tally, by_reason, date_in_words, days_served_in, first_day_of, lines_under, listing,
+  seats_on, signed, tally, team_of,
 }
 import ../rules/person { Reason }
 import ./drawn { expect_column }
 import ./tables { downloaded_rows }
 
 with test_tabs
-
-const band_edges = [0, 183, 365, 730, 1096, 1826, 3652, 99_999]
 
 data Visit {
   seed: Int,
@@ -51,7 +49,7 @@ fn Visit.open(self) -> BrowserTab {
 }
 
 fn Visit.question(self) -> Question {
-  days_served = (band_edges[@bands.0], band_edges[@bands.1 + 1])
+  days_served = days_served_in(@bands.0, @bands.1)
   unticked = Reason.all.filter(reason => not @reasons.contains(reason.name.replace("_", "-")))
   Question { group: @group, months: @months, days_served, is_restated: @is_restated, unticked }
 }
@@ -85,30 +83,10 @@ test "no figure is left over from the last company, going on or going Back" {
   expect_figures(tab, invent(visit.seed), visit.question())
 }
 
-// A bridge from left to right, with its leavers negative.
-fn lines_of(it: Tally, question: Question) -> List<Int> {
-  shown = if question.days_served == (0, 99_999) { 3 } else { 4 }
-  joiners = [it.start, it.hires, it.transfers_in, it.redrawn_in, it.aged_in]
-  var leavers = [-it.departures, -it.transfers_out, -it.redrawn_out, -it.aged_out][..shown].list()
-  if not question.unticked.is_empty() { leavers.insert(1, -it.other_exits) }
-  joiners[..=shown].list() + leavers + [it.end]
-}
-
-fn signed(count: Int) -> Text {
-  if count < 0 { minus(-count) } else { plus(count) }
-}
-
-fn written(it: Tally, question: Question) -> List<Text> {
-  var cells = lines_of(it, question).map(signed)
-  cells[0] = it.start.with_commas()
-  cells[cells.size - 1] = it.end.with_commas()
-  cells
-}
-
 fn expect_figures(tab: BrowserTab, company: Company, question: Question) {
   it = tally(company, question)
   other = tally(company, Question { ..question, is_restated: not question.is_restated })
-  expect tab.texts(css("#bridge .bar")) == written(it, question)
+  expect tab.texts(css("#bridge .bar")) == it.written()
   expect tab.has_text(css("#bridge .note"), "transfers: {it.moves_inside} move")
   expect tab.texts(css("#summary .figure"))[1..3] == [it.turnover(), it.apparent()]
   expect tab.texts(css(".hub b")) == [it.start.with_commas()]
@@ -120,7 +98,7 @@ fn expect_figures(tab: BrowserTab, company: Company, question: Question) {
 
 fn expect_bands(tab: BrowserTab, company: Company, question: Question) {
   for band in 0..7 {
-    days_served = (band_edges[band], band_edges[band + 1])
+    days_served = days_served_in(band, band)
     expect_column(tab, "#service", band, company, Question { ..question, days_served })
   }
 }
@@ -135,11 +113,11 @@ fn expect_reasons(tab: BrowserTab, company: Company, question: Question) {
 fn expect_shares(tab: BrowserTab, company: Company, question: Question) {
   then = Question { ..question, is_restated: false }
   var before = tally(company, then), shares = 0
-  expect counts_in_row(tab, 0) == written(before, question)
+  expect counts_in_row(tab, 0) == before.written()
   for at in 0..company.history.reorgs.size {
     after = tally(company, Question { ..then, backdated: at + 1 })
     if Tally { ..after, moves_inside: before.moves_inside } == before { continue }
-    (from, to) = (lines_of(before, question), lines_of(after, question))
+    (from, to) = (before.lines(), after.lines())
     expect tab.texts(css("#restatement .reorg-number")).get(shares) == "{at + 1}"
     shares += 1
     expect counts_in_row(tab, shares)
@@ -148,7 +126,7 @@ fn expect_shares(tab: BrowserTab, company: Company, question: Question) {
   }
 
   expect tab.count(css("#restatement .cause")) == shares and shares > 0
-  expect counts_in_row(tab, shares + 1) == written(before, question)
+  expect counts_in_row(tab, shares + 1) == before.written()
 }
 
 // Leaves out the row's name, and its two rates.
@@ -168,18 +146,13 @@ fn expect_groups_inside(tab: BrowserTab, company: Company, question: Question) {
   var rows = List<Text>()
   for group in inside {
     name = ([group].list() + lines_under(group, company, question)).join(" ")
-    rows.push(whole_row(name, company, Question { ..question, group }))
+    rows.push(tally(company, Question { ..question, group }).table_row(name))
   }
 
   var shown = tab.texts(css("#details tbody tr"))
   total = shown.pop()
   expect shown.sorted() == rows.sorted()
-  expect total == whole_row("{question.group} total", company, question)
-}
-
-fn whole_row(label: Str, company: Company, question: Question) -> Text {
-  it = tally(company, question)
-  "{label} {written(it, question).join(" ")} {it.turnover()} {it.apparent()}"
+  expect total == tally(company, question).table_row("{question.group} total")
 }
 
 fn expect_people(tab: BrowserTab, company: Company, question: Question) {
@@ -188,7 +161,7 @@ fn expect_people(tab: BrowserTab, company: Company, question: Question) {
   expect saved.sorted() == listing(company, question).sorted()
   expect tab.texts(css("#details tbody tr")) == saved[..min(saved.size, 10)].map(line => {
     cells = line.split(',').list()
-    "{cells[1]} {cells[0]} {spoken(cells[2])} {cells[3..].join(" ")}"
+    "{cells[1]} {cells[0]} {date_in_words(cells[2])} {cells[3..].join(" ")}"
   })
 }
 
@@ -204,7 +177,7 @@ fn expect_reorganizations(tab: BrowserTab, company: Company) {
       [reorg.day - 1, reorg.day].all(on => team_of(person, on) is some(team) and moved.has(team))
     })
 
-    date = spoken("{time.Date.from_day_number(reorg.day)}")
+    date = date_in_words("{time.Date.from_day_number(reorg.day)}")
     "{at + 1} {reorg.change.title()} {date} {moved.map(team => team.label).join(", ")} {redrawn}"
   })
 }

@@ -1,24 +1,9 @@
-import test_tabs { BrowserTab, css, open_tab }
+import test_tabs { css, open_tab }
 import ../invent/company { invent }
-import ../roll_call { Question, tally }
-import ./drawn { percentage, point_at_cell }
+import ../roll_call { Question, days_served_in, tally }
+import ./drawn { expect_column, point_at_cell }
 
 with test_tabs
-
-fn expect_bar(tab: BrowserTab, panel: Str, position: Int, question: Question) {
-  company = invent(0)
-  then = tally(company, question)
-  today = tally(company, Question { ..question, is_restated: true })
-  top = tab.texts(css("{panel} .tick")).last()?.cut('%').0.to_float() else panic("there's no axis")
-  column = "{panel} .column:nth-child({position + 1})"
-  for (part, property, rate) in [
-    (".flow-departure", "height", then.rate(then.departures)),
-    (".flow-transfer_out", "height", then.rate(then.transfers_out)),
-    (".other", "bottom", today.rate(today.departures)),
-  ] {
-    expect percentage(tab, "{column} {part}", property).is_near(100.0 * rate / top, 0.01)
-  }
-}
 
 fn legend(question: Question) -> List<Text> {
   company = invent(0)
@@ -28,16 +13,15 @@ fn legend(question: Question) -> List<Text> {
 }
 
 test "each band of service has its own rates, whichever are selected" {
-  edges = [0, 183, 365, 730, 1096, 1826, 3652, 99_999]
   band = each(0..7)
   tab = open_tab("/?group=Customers&months=12-23&service=2-3")
   question = Question {
     group: "Customers",
     months: (12, 23),
-    days_served: (edges[band], edges[band + 1]),
+    days_served: days_served_in(band, band),
   }
 
-  expect_bar(tab, "#service", band, question)
+  expect_column(tab, "#service", band, invent(0), question)
 }
 
 test "brushing a length of service changes the bridge and the other turnover chart" {
@@ -58,9 +42,9 @@ test "brushing a length of service changes the bridge and the other turnover cha
 test "a quarter is cut to the selected months, and redrawing is tagged and not counted" {
   tab = open_tab("/?group=Customers&months=13-30")
   expect tab.texts(css("#leavers .labels span")) == ["2023", "Q2", "Q3", "Q4", "2024", "Q2", "Q3"]
-  expect_bar(tab, "#leavers", 0, Question { group: "Customers", months: (13, 14) })
+  expect_column(tab, "#leavers", 0, invent(0), Question { group: "Customers", months: (13, 14) })
   reorganized = Question { group: "Customers", months: (21, 23) }
-  expect_bar(tab, "#leavers", 3, reorganized)
+  expect_column(tab, "#leavers", 3, invent(0), reorganized)
   expect tab.texts(css(".column:nth-child(4) .tag"))
     == ["−{tally(invent(0), reorganized).redrawn_out}"]
 }
