@@ -100,9 +100,9 @@ These hold for any people, charts, group, dates, length of service and ticked re
 
 - The divisions add up to the company in headcount, hires, departures, other exits and aging, and so do the departments, and the teams. At each level, transfers in equal transfers out, and the same goes for redrawing. One department's transfer out is another's transfer in, on the same day (promises.stet).
 - On any day, the headcounts of the groups directly inside one add up to its own (promises.stet).
-- If no row of "Groups inside" came or moved, the rows add up to the group's own bridge in start, hires, departures and end (finding.stet). Each coming or going that's found is true: the row had the one parent earlier in the selected months or on their eve, got the other on that day, and just one of the two is the selected group (history.stet).
+- If no row of "Groups inside" came or moved, the rows add up to the group's own bridge in start, hires, departures and end. Each coming or going that's found is true: the row had the one parent earlier in the selected months or on their eve, got the other on that day, and just one of the two is the selected group (groups_inside.stet).
 - The rows of "Groups inside" add up to the total in start, end, hires, departures, other exits, aging and person-days, as long as they hold just the group's teams from start to end. Transfers and redrawing needn't add up, but each is off by as many in as out (promises.stet). If a row joins or leaves the group in those months, any column may differ from its total.
-- The rows of "Groups inside" are just the groups that were directly under the selected one in those months or on their eve (history.stet), and each is given its own bridge (finding.stet).
+- The rows of "Groups inside" are just the groups that were directly under the selected one in those months or on their eve, and each is given its own bridge (groups_inside.stet).
 - Each row of "Groups inside", and its total, has the counts and person-days of the bridge that it's given, and adds up across (bridge_rows.stet).
 - Each month's figures for the timeline equal a count made day by day (monthly.stet). Any run of months has the same start, end, departures, transfers out, people redrawn out and person-days as its bridge. Each selected month is in just one bar (turnover.stet).
 - Any run of bands of service has the same departures, transfers out and person-days as its bridge (turnover.stet).

@@ -18,6 +18,7 @@ import ./rules/bridge { Bridge }
 import ./rules/calendar
 import ./rules/chart { Change }
 import ./rules/exits
+import ./rules/groups_inside
 import ./rules/history { History }
 import ./rules/ledger
 import ./rules/person { Person, Reason }
@@ -123,9 +124,9 @@ test "the lines that say that a row came or moved agree with the roll call" (ask
   company = busy_company(asked.seed)
   group = groups[asked.seed % groups.size]
   period = calendar.months(asked.first, asked.last)
-  for part in finding.parts(asked.scope(company, group), company.people, period) {
-    expect part.comings_and_goings.map(change => coming_or_going(change, group))
-      == lines_under(part.group.label(), company, asked.question(group))
+  for inner in groups_inside.during(asked.scope(company, group), company.people, period) {
+    expect inner.comings_and_goings.map(change => coming_or_going(change, group))
+      == lines_under(inner.group.label(), company, asked.question(group))
   }
 }
 
@@ -325,6 +326,6 @@ test "the company's headline names the division that the roll call puts highest"
 
   if tally(company, asked.question(:company)).departures == 0 { expected = "Nobody" }
   period = calendar.months(asked.first, asked.last)
-  divisions = finding.parts(asked.scope(company, :company), company.people, period)
+  divisions = groups_inside.during(asked.scope(company, :company), company.people, period)
   expect finding.about_ticked_reasons(divisions, asked.reasons).words.starts_with(expected)
 }

@@ -7,6 +7,7 @@ import ./invent/company { invent }
 import ./rules/bridge { Bridge }
 import ./rules/crossing { Flow }
 import ./rules/exits
+import ./rules/groups_inside
 import ./rules/person { Reason }
 import ./rules/reasons { all_reasons }
 import ./rules/scope { Scope }
@@ -74,12 +75,12 @@ live other_by_reason = if @is_restated { @by_reason_then } else { @by_reason_tod
 pub live shown_basis = basis_label(@is_restated)
 pub live other_basis = basis_label(not @is_restated)
 pub live by_reason = reason_rows.rows(@shown_by_reason, @other_by_reason)
-pub live parts = finding.parts(@shown_scope, @people, @period)
+pub live groups_inside = groups_inside.during(@shown_scope, @people, @period)
 
 pub live headline = if @group == :company and @has_other_exits {
-  finding.about_ticked_reasons(@parts, @ticked)
+  finding.about_ticked_reasons(@groups_inside, @ticked)
 } else if @group == :company {
-  finding.about_company(@parts)
+  finding.about_company(@groups_inside)
 } else {
   finding.about_group(@group, @history, @bridge_then, @bridge_today, @by_reason)
 }

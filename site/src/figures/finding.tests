@@ -1,8 +1,10 @@
 import ../invent/company { Company }
 import ../roll_call { Question, by_reason, first_day_of, tally }
+import ../rules/calendar { Period }
 import ../rules/exits
-import ../rules/person { Reason }
+import ../rules/person { Person, Reason }
 import ../rules/reasons { all_reasons }
+import ../rules/scope { Scope }
 import ../rules/service { Service }
 import ../rules/units { Team }
 
@@ -102,7 +104,10 @@ fn company_headline(stays: [(Team, Stay)]) -> Text {
     reasons: Reasons { ..all_reasons, retired: false },
   }
 
-  about_ticked_reasons(parts(scope, people, calendar.months(12, 12)), scope.reasons).words
+  about_ticked_reasons(
+    groups_inside.during(scope, people, calendar.months(12, 12)),
+    scope.reasons,
+  ).words
 }
 
 test "a tie for the highest turnover goes to the first in the alphabet, and not on the chart" {

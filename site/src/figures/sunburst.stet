@@ -59,8 +59,8 @@ fn line_up(
 ) -> Int {
   var to = from
   if group is :team(team) { to += sizes[Int(team)] }
-  for child in all_groups {
-    if chart.parent(child) == group { to = line_up(edit places, chart, sizes, child, to) }
+  for inner in all_groups {
+    if chart.parent(inner) == group { to = line_up(edit places, chart, sizes, inner, to) }
   }
 
   places[group] = (from, to)

@@ -1,6 +1,6 @@
 // How numbers and reasons are written.
 import ../rules/calendar
-import ../rules/history { ParentChange }
+import ../rules/groups_inside { ParentChange }
 import ../rules/person { Reason }
 import ../rules/rate { Rate }
 import ../rules/reasons { Reasons }

@@ -74,18 +74,19 @@ pub spec fn shares_out(chart: Chart, whole: Group, parts: [Group]) -> Bool {
   }
 }
 
-pub fn Chart.children(self, group: Group) -> List<Group> {
+// Returns the open groups whose parent is this one.
+pub fn Chart.groups_inside(self, group: Group) -> List<Group> {
   claim group is :team(_) or shares_out(self, group, result)
-  claim every child in result { all_groups.has(child) and @has(child) and child != group }
-  claim every child in all_groups { result.has(child) == (@parent_if_open(child) == group) }
+  claim every inner in result { all_groups.has(inner) and @has(inner) and inner != group }
+  claim every inner in all_groups { result.has(inner) == (@parent_if_open(inner) == group) }
 
-  found = all_groups.filter(child => @parent(child) == group and @has(child))
+  found = all_groups.filter(inner => @parent(inner) == group and @has(inner))
   prove every team: Team {
     if group is not :team(_) {
-      found.count(child => @contains(child, team)) == Int(@contains(group, team))
+      found.count(inner => @contains(inner, team)) == Int(@contains(group, team))
     }
   } by {
-    one_child_has(self, group, team)
+    one_group_inside_has(self, group, team)
   }
 
   found
@@ -187,38 +188,38 @@ pub proof fn a_merger_leaves_no_team_behind(
     == (chart.contains(:department(into), team) or chart.contains(:department(closed), team))
 }
 
-proof fn one_child_has(chart: Chart, group: Group, team: Team) {
+proof fn one_group_inside_has(chart: Chart, group: Group, team: Team) {
   require group is not :team(_)
 
-  spec children = all_groups.filter(child => chart.parent(child) == group and chart.has(child))
-  claim children.count(it => chart.contains(it, team)) == Int(chart.contains(group, team))
+  spec inside = all_groups.filter(inner => chart.parent(inner) == group and chart.has(inner))
+  claim inside.count(it => chart.contains(it, team)) == Int(chart.contains(group, team))
 
   home = chart.department_of(team)
-  child: Group = match group {
+  inner: Group = match group {
     :company => :division(chart.division_of(home))
     :division(_) => :department(home)
     else => :team(team)
   }
 
-  units.is_listed_once(child)
-  prove children.count(it => chart.contains(it, team))
-    == all_groups.count(it => it == child and chart.contains(group, team))
+  units.is_listed_once(inner)
+  prove inside.count(it => chart.contains(it, team))
+    == all_groups.count(it => it == inner and chart.contains(group, team))
 }
 
-// A group's children still share it out if they're listed among groups that aren't open.
+// The groups inside one still share it out if they're listed among groups that aren't open.
 pub proof fn closed_groups_take_no_share(chart: Chart, group: Group, listed: [Group]) {
   require group is not :team(_)
   require every it in all_groups {
     if chart.has(it) { listed.has(it) == (chart.parent(it) == group) }
   }
 
-  spec rows = all_groups.filter(it => listed.has(it))
-  claim shares_out(chart, group, rows)
+  spec inside = all_groups.filter(it => listed.has(it))
+  claim shares_out(chart, group, inside)
 
   prove every team: Team {
-    rows.count(it => chart.contains(it, team)) == Int(chart.contains(group, team))
+    inside.count(it => chart.contains(it, team)) == Int(chart.contains(group, team))
   } by {
-    one_child_has(chart, group, team)
+    one_group_inside_has(chart, group, team)
   }
 }
 

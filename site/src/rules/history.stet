@@ -1,14 +1,11 @@
 // Which chart was in force on each day. Restating the past is only a matter of swapping one
 // History for another, since no person's record mentions a department.
-import ./calendar { Day, Period }
-import ./chart { Change, Chart, closed_groups_take_no_share, leads_to, shares_out }
-import ./units { Group, Team, all_groups }
+import ./calendar { Day }
+import ./chart { Change, Chart, leads_to }
+import ./units { Group, Team }
 
 // `chart` is the one in force from `day` on.
 pub data Reorg { day: Day, change: Change, chart: Chart }
-
-// `to` is a team's or a department's parent from `day` on.
-pub data ParentChange { day: Day, from: Group, to: Group }
 
 pub type History { pub readonly first: Chart, pub readonly reorgs: List<Reorg> }
   claim every later in 0..@reorgs.size {
@@ -100,146 +97,6 @@ pub fn History.chart_placing(self, group: Group, day: Day) -> read Chart {
   }
 
   @chart_after(made)
-}
-
-pub spec fn History.ever_puts_under(self, child: Group, group: Group, period: Period) -> Bool {
-  any count in @made_by(period.eve)..=@made_by(period.last) {
-    @chart_after(count).parent_if_open(child) == group
-  }
-}
-
-// Returns the groups that were directly under this one on the period's eve, or on any day of it.
-pub fn History.children_during(self, group: Group, period: Period) -> List<Group> {
-  claim every day in period.eve..=period.last {
-    every child in @chart_on(day).children(group) { result.has(child) }
-  }
-
-  claim result == all_groups.filter(child => @ever_puts_under(child, group, period))
-
-  var found = List<Group>()
-  for count in @made_by(period.eve)..@made_by(period.last) + 1 {
-    invariant every done in @made_by(period.eve)..count {
-      every child in @chart_after(done).children(group) { found.has(child) }
-    }
-
-    invariant every child in all_groups {
-      found.has(child) == any done in @made_by(period.eve)..count {
-        @chart_after(done).parent_if_open(child) == group
-      }
-    }
-
-    found.append(@chart_after(count).children(group))
-  }
-
-  proof filter_same(
-    all_groups,
-    child => found.has(child),
-    child => @ever_puts_under(child, group, period),
-  )
-  prove every day in period.eve..=period.last {
-    every child in @chart_on(day).children(group) { found.has(child) and all_groups.has(child) }
-  } by {
-    prove @made_by(period.eve) <= @made_by(day) <= @made_by(period.last)
-  }
-
-  all_groups.filter(child => found.has(child))
-}
-
-// Whether `child` is under `group` on all of the period's charts that have it, or on none.
-pub spec fn History.keeps_its_side(self, child: Group, group: Group, period: Period) -> Bool {
-  every one in @made_by(period.eve)..=@made_by(period.last) {
-    every other in @made_by(period.eve)..=@made_by(period.last) {
-      if @chart_after(one).parent_if_open(child) == group
-          and @chart_after(other).parent_if_open(child) is some(parent) {
-        parent == group
-      }
-    }
-  }
-}
-
-pub proof fn children_that_keep_their_side_share_it_out(
-  history: History,
-  group: Group,
-  period: Period,
-  children: [Group],
-  day: Day,
-) {
-  require group is not :team(_) and period.eve <= day <= period.last
-  require children == all_groups.filter(child => history.ever_puts_under(child, group, period))
-  require every child in children { history.keeps_its_side(child, group, period) }
-  claim shares_out(history.chart_on(day), group, children)
-
-  count = history.made_by(day)
-  prove history.made_by(period.eve) <= count <= history.made_by(period.last)
-  prove every child in all_groups {
-    if history.chart_after(count).parent_if_open(child) is some(parent) {
-      children.has(child) == (parent == group)
-    }
-  } by {
-    prove children.has(child) == history.ever_puts_under(child, group, period)
-    if history.chart_after(count).parent_if_open(child) == group {
-      prove history.ever_puts_under(child, group, period)
-    }
-  }
-
-  filter_same(
-    all_groups,
-    child => children.has(child),
-    child => history.ever_puts_under(child, group, period),
-  )
-  closed_groups_take_no_share(history.chart_after(count), group, children)
-}
-
-// Whether `child` had the old parent earlier in the period, and got the new one on that very day.
-spec fn History.shows(self, change: ParentChange, child: Group, period: Period) -> Bool {
-  period.has(change.day)
-    and @chart_on(change.day).parent_if_open(child) == change.to
-    and @chart_on(change.day - 1).parent_if_open(child) != change.to
-    and any count in @made_by(period.eve)..@made_by(change.day) {
-      @chart_after(count).parent_if_open(child) == change.from
-    }
-}
-
-// Returns each time in the period that `child` came under `group` from another parent, or left it
-// for one. Opening and closing are neither, unless it closes under one and reopens under another.
-pub fn History.comings_and_goings(
-  self,
-  child: Group,
-  group: Group,
-  period: Period,
-) -> List<ParentChange> {
-  claim every it in result {
-    (it.from == group) != (it.to == group) and @shows(it, child, period)
-  }
-
-  claim if result.is_empty() { @keeps_its_side(child, group, period) }
-
-  (first, last) = (@made_by(period.eve), @made_by(period.last))
-  var found = List<ParentChange>(), latest = @chart_after(first).parent_if_open(child)
-  for at in first..last {
-    invariant if @chart_after(at).parent_if_open(child) is some(parent) { latest == parent }
-    invariant any count in first..=at { @chart_after(count).parent_if_open(child) == latest }
-    invariant every it in found {
-      (it.from == group) != (it.to == group) and @shows(it, child, period)
-    }
-
-    invariant every count in first..=at {
-      if found.is_empty() and @chart_after(count).parent_if_open(child) is some(parent) {
-        latest is not none and (parent == group) == (latest == group)
-      }
-    }
-
-    to = @reorgs[at].chart.parent_if_open(child) else continue
-    if latest is some(from) and (from == group) != (to == group) {
-      change = ParentChange { day: @reorgs[at].day, from, to }
-      prove @made_by(change.day) == at + 1 and @made_by(change.day - 1) == at
-      found.push(change)
-    }
-
-    latest = to
-  }
-
-  found
 }
 
 // Whether the reorganization at this position took a team into the group, or out of it.

@@ -83,7 +83,7 @@ proof fn the_company_has_no_edge_to_cross(
 pub proof fn the_groups_inside_one_add_up_to_it(scope: Scope, people: [Person], day: Day) {
   require scope.group is not :team(_)
 
-  spec inside = scope.history.chart_on(day).children(scope.group)
+  spec inside = scope.history.chart_on(day).groups_inside(scope.group)
   claim inside.sum(group => Scope { ..scope, group }.headcount(people, day))
     == scope.headcount(people, day)
 
@@ -91,35 +91,35 @@ pub proof fn the_groups_inside_one_add_up_to_it(scope: Scope, people: [Person], 
 }
 
 // The total under "Groups inside" is the group's own bridge. This is how that compares with the
-// sum of the rows, while they have all of its teams and no others.
-pub proof fn rows_that_stay_inside_add_up_to_the_total(
+// sum of those groups, while they have all of its teams and no others.
+pub proof fn groups_that_stay_inside_add_up_to_the_total(
   scope: Scope,
-  rows: [Group],
+  inside: [Group],
   flow: Flow,
   people: [Person],
   eve: Day,
   last: Day,
 ) {
   require eve <= last
-  require every day in eve..=last { shares_out(scope.history.chart_on(day), scope.group, rows) }
+  require every day in eve..=last { shares_out(scope.history.chart_on(day), scope.group, inside) }
   claim every day in [eve, last] {
-    rows.sum(group => Scope { ..scope, group }.headcount(people, day))
+    inside.sum(group => Scope { ..scope, group }.headcount(people, day))
       == scope.headcount(people, day)
   }
 
-  claim rows.sum(group => days_worked(Scope { ..scope, group }, people, eve, last))
+  claim inside.sum(group => days_worked(Scope { ..scope, group }, people, eve, last))
     == days_worked(scope, people, eve, last)
   claim if counterpart(flow) is some(opposite) {
-    excess(flow, scope, rows, people, eve, last) == excess(opposite, scope, rows, people, eve, last)
+    excess(flow, scope, inside, people, eve, last) == excess(opposite, scope, inside, people, eve, last)
   } else {
-    pooled(flow, scope, rows, people, eve, last) == total_times(flow, scope, people, eve, last)
+    pooled(flow, scope, inside, people, eve, last) == total_times(flow, scope, people, eve, last)
   }
 
   // The start is the headcount of the eve, and the end is that of the last day.
-  headcounts_add_up(scope, rows, people, eve)
-  headcounts_add_up(scope, rows, people, last)
-  person_days_add_up(scope, rows, people, eve, last)
-  flows_add_up(flow, scope, rows, people, eve, last)
+  headcounts_add_up(scope, inside, people, eve)
+  headcounts_add_up(scope, inside, people, last)
+  person_days_add_up(scope, inside, people, eve, last)
+  flows_add_up(flow, scope, inside, people, eve, last)
 }
 
 // It's the same person, on the same day.

@@ -25,3 +25,11 @@ pub fn people() -> List<Person> {
   expect dee.leave(:dismissed, 90)
   [ada, ben, cam, dee]
 }
+
+// A second history, in which Support goes to Commercial on day 10, and on to Operations on day 20.
+pub fn support_moves_twice() -> History {
+  var history = History()
+  expect history.reorganize(10, :reparent(:support, :commercial))
+  expect history.reorganize(20, :reparent(:support, :operations))
+  history
+}

@@ -3,7 +3,7 @@ import widgets/tabs
 import ../rules/crossing { Flow }
 import ../rules/person { Reason }
 import ../state
-import ./parts_table { PartsTable }
+import ./groups_inside_table { GroupsInsideTable }
 import ./people_table { PeopleTable }
 import ./reorgs_table { ReorgsTable }
 import ./toolbar
@@ -60,7 +60,7 @@ pub view DetailsPanel() {
     </tabs.Tabs>
     <tabs.Panel id="listing">
       match @listing {
-        :groups => <PartsTable/>
+        :groups => <GroupsInsideTable/>
         :people => <PeopleTable query={edit @people_query}/>
         :reorgs => <ReorgsTable/>
       }

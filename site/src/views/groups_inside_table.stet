@@ -3,8 +3,8 @@ import ../figures/wording { coming_or_going }
 import ../state
 import ./bridge_table { BridgeTable }
 
-pub view PartsTable() {
-  live rows = state.parts.map(part => bridge_rows.row(part.group.label(), part.bridge))
+pub view GroupsInsideTable() {
+  live rows = state.groups_inside.map(inner => bridge_rows.row(inner.group.label(), inner.bridge))
 
   // A plain sum of the rows would call a move between them a transfer, and would count people while
   // they belong to another group.
@@ -17,9 +17,10 @@ pub view PartsTable() {
   } else {
     <BridgeTable rows={@rows} total={@total} label="Groups inside" heading="Group" sortable={true}>
       view name(row) {
-        if state.parts.first_where(part => part.group.label() == row.label) is some(part) {
-          <button class="link" on.click={state.select_group(part.group)}>{row.label}</button>
-          for change in part.comings_and_goings key change.day {
+        if state.groups_inside.first_where(inner => inner.group.label() == row.label)
+            is some(inner) {
+          <button class="link" on.click={state.select_group(inner.group)}>{row.label}</button>
+          for change in inner.comings_and_goings key change.day {
             <p class="note">{coming_or_going(change, state.group)}</p>
           }
         }
