@@ -113,7 +113,7 @@ test "a bridge's row, rates and all, agrees with the roll call" (asked: Case) {
     + "redrawn_out aged_out end turnover apparent"
   for group in groups {
     (scope, expected) = (asked.scope(company, group), tally(company, asked.question(group)))
-    row = bridge_rows.row("Row", Bridge(scope, company.people, period))
+    row = bridge_rows.row("Row", :total, Bridge(scope, company.people, period))
     expect "Row {columns.words().list().map(field => row.cell(field)).join(" ")}"
       == Tally { ..expected, shows_aging: true, shows_other_exits: true }.table_row("Row")
     expect ledger.moves_inside(scope, company.people, period) == expected.moves_inside

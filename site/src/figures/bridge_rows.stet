@@ -2,16 +2,25 @@
 import fields
 import ../rules/bridge { Bridge }
 import ../rules/crossing { Flow }
+import ../rules/groups_inside { ParentChange }
 import ../rules/history { History }
 import ../rules/rate { Rate }
+import ../rules/units { Group }
 import ./wording { percent, signed, unmarked }
+
+// What a row is about. The table of redrawing has the first two, and "Groups inside" the others.
+pub type Subject =
+  | chart(is_restated: Bool)
+  | reorg(index: Int)
+  | group_inside(group: Group, comings_and_goings: List<ParentChange>)
+  | total
 
 // The table finds its columns by name, so each flow has a field that's named after it. Leavers are
 // negative, so that every row adds up from left to right. The rates are kept apart from their
 // base, `person_days`, so that the table sorts them by their numbers.
 pub data Row {
   label: Text,
-  reorg_index: Int? = none,
+  subject: Subject,
   start: Int,
   hire: Int,
   transfer_in: Int,
@@ -48,9 +57,10 @@ spec fn adds_up_across(shown: Row) -> Bool {
   shown.start + Flow.all.sum(flow => column(shown, flow)) == shown.end
 }
 
-fn counted(label: Str, start: Int, end: Int, count: fn(Flow) -> Int) -> Row {
+fn counted(label: Str, subject: Subject, start: Int, end: Int, count: fn(Flow) -> Int) -> Row {
   Row {
     label,
+    subject,
     start,
     hire: count(:hire),
     transfer_in: count(:transfer_in),
@@ -65,12 +75,12 @@ fn counted(label: Str, start: Int, end: Int, count: fn(Flow) -> Int) -> Row {
   }
 }
 
-pub fn row(label: Str, source: Bridge) -> Row {
+pub fn row(label: Str, subject: Subject, source: Bridge) -> Row {
   claim result.start == source.start and result.end == source.end and adds_up_across(result)
   claim every flow: Flow { column(result, flow) == flow.sign * source.count(flow) }
   claim result.person_days == source.person_days
 
-  counts = counted(label, source.start, source.end, flow => source.count(flow))
+  counts = counted(label, subject, source.start, source.end, flow => source.count(flow))
   Row {
     ..counts,
     turnover: source.turnover()?.percent,
@@ -97,12 +107,12 @@ spec fn is_gap(shown: Row, before: Bridge, after: Bridge) -> Bool {
     }
 }
 
-fn difference(label: Str, before: Bridge, after: Bridge) -> Row {
+fn difference(label: Str, index: Int, before: Bridge, after: Bridge) -> Row {
   claim is_gap(result, before, after) and adds_up_across(result)
 
   (start, end) = (after.start - before.start, after.end - before.end)
   Row {
-    ..counted(label, start, end, flow => after.count(flow) - before.count(flow)),
+    ..counted(label, :reorg(index), start, end, flow => after.count(flow) - before.count(flow)),
     turnover: points_between(before.turnover(), after.turnover()),
     apparent: points_between(before.apparent_turnover(), after.apparent_turnover()),
   }
@@ -124,7 +134,7 @@ spec fn explain(rows: [Row], before: Bridge, after: Bridge) -> Bool {
 
 // Whether a row names a reorganization that made a difference, and has that difference.
 spec fn is_a_share(shown: Row, stages: [Bridge]) -> Bool {
-  shown.reorg_index is some(at)
+  shown.subject is :reorg(at)
     and 0 <= at < stages.size - 1
     and stages[at] != stages[at + 1]
     and is_gap(shown, stages[at], stages[at + 1])
@@ -142,15 +152,14 @@ pub fn effects(history: History, stages: [Bridge]) -> List<Row> {
     invariant every it in rows { adds_up_across(it) and is_a_share(it, stages) }
 
     if stages[index] == stages[index + 1] { continue }
-    effect = difference(reorg.change.title(), stages[index], stages[index + 1])
-    rows.push(Row { ..effect, reorg_index: index })
+    rows.push(difference(reorg.change.title(), index, stages[index], stages[index + 1]))
   }
 
   rows
 }
 
 pub fn Row.cell(self, field: Str) -> Text {
-  is_difference = @reorg_index is not none
+  is_difference = @subject is :reorg(_)
   match fields.values(self).first_where(it => it.name == field)?.value {
     some(:int(count)) if is_difference or Flow.from_name(field) is not none => signed(count)
     some(:int(count)) => count.with_commas()

@@ -14,36 +14,24 @@ fn columns_for(heading: Str, flows: [Flow], sortable: Bool) -> List<Column> {
     )
 }
 
-// `name` draws the first cell of each row but the total.
-pub view BridgeTable(
-  rows: List<Row>,
-  label: Str,
-  heading: Str,
-  sortable: Bool,
-  name: view(Row),
-  total: Row? = none,
-) {
+// `name` draws each row's first cell. A total stays last, however the rest are sorted.
+pub view BridgeTable(rows: List<Row>, label: Str, heading: Str, sortable: Bool, name: view(Row)) {
   live columns = columns_for(heading, state.flows, sortable)
-
-  // The table is given the total too, since it tells screen readers how many rows it has.
-  live all_rows = if total is some(last) { rows + [last] } else { rows }
-  live table = data_table.table(@all_rows, row => row.label, @columns)
-  live total_last = @table.page.sorted_by(line => line.id == total?.label)
+  live table = data_table.table(rows, row => row.label, @columns)
+  live total_last = @table.page.sorted_by(line => line.record.subject is :total)
 
   <div>
     <data_table.Table table={@table} label={label} cards={false} class="pin-first">
       view body() {
         for index, line in @total_last key line.id {
-          is_total = line.id == total?.label
+          is_total = line.record.subject is :total
           <data_table.TableRow table={@table} index={index} row={line} class.total={is_total}>
             view cell(row, field) {
-              if field != "label" {
+              if field == "label" {
+                name(row)
+              } else {
                 text = row.cell(field)
                 <span class.zero={text == "0"}><Marked text={text}/></span>
-              } else if is_total {
-                {row.label}
-              } else {
-                name(row)
               }
             }
           </data_table.TableRow>
@@ -51,5 +39,5 @@ pub view BridgeTable(
       }
     </data_table.Table>
   </div>
-  <SmallBaseNote figures={@all_rows.map(row => row.cell("turnover"))}/>
+  <SmallBaseNote figures={rows.map(row => row.cell("turnover"))}/>
 }

@@ -4,25 +4,28 @@ import ../state
 import ./bridge_table { BridgeTable }
 
 pub view GroupsInsideTable() {
-  live rows = state.groups_inside.map(inner => bridge_rows.row(inner.group.label(), inner.bridge))
+  live rows = state.groups_inside.map(it => {
+    bridge_rows.row(it.group.label(), :group_inside(it.group, it.comings_and_goings), it.bridge)
+  })
 
   // A plain sum of the rows would call a move between them a transfer, and would count people while
   // they belong to another group.
-  live total = bridge_rows.row("{state.group.label()} total", state.shown_bridge)
+  live total = bridge_rows.row("{state.group.label()} total", :total, state.shown_bridge)
 
   if state.group is :team(_) {
     <p class="empty">"A team is the smallest unit, so there are no groups inside it."</p>
   } else if @rows.is_empty() {
     <p class="empty">"{state.group.label()} has no teams on this chart in these months."</p>
   } else {
-    <BridgeTable rows={@rows} total={@total} label="Groups inside" heading="Group" sortable={true}>
+    <BridgeTable rows={@rows + [@total]} label="Groups inside" heading="Group" sortable={true}>
       view name(row) {
-        if state.groups_inside.first_where(inner => inner.group.label() == row.label)
-            is some(inner) {
-          <button class="link" on.click={state.select_group(inner.group)}>{row.label}</button>
-          for change in inner.comings_and_goings key change.day {
+        if row.subject is :group_inside(group, comings_and_goings) {
+          <button class="link" on.click={state.select_group(group)}>{row.label}</button>
+          for change in comings_and_goings key change.day {
             <p class="note">{coming_or_going(change, state.group)}</p>
           }
+        } else {
+          {row.label}
         }
       }
     </BridgeTable>

@@ -7,8 +7,8 @@ import ./bridge_table { BridgeTable }
 pub view RestatementPanel() {
   live stages = restatement.stages(state.scope_then, state.people, state.period)
   live effects = bridge_rows.effects(state.history, @stages)
-  live then = bridge_rows.row(state.basis_label(false), state.bridge_then)
-  live today = bridge_rows.row(state.basis_label(true), state.bridge_today)
+  live then = bridge_rows.row(state.basis_label(false), :chart(false), state.bridge_then)
+  live today = bridge_rows.row(state.basis_label(true), :chart(true), state.bridge_today)
 
   <section class="panel" id="restatement">
     <header>
@@ -28,13 +28,13 @@ pub view RestatementPanel() {
       sortable={false}
     >
       view name(row) {
-        if row.reorg_index is some(index) and state.history.reorgs.get(index) is some(reorg) {
+        if row.subject is :reorg(index) and state.history.reorgs.get(index) is some(reorg) {
           <div class="cause">
             <span class="reorg-number">{index + 1}</span>
             <span>"{row.label} " <small class="muted">{calendar.day_label(reorg.day)}</small></span>
           </div>
         } else {
-          <b class.shown={row.label == state.shown_basis}>{row.label}</b>
+          <b class.shown={row.subject == :chart(state.is_restated)}>{row.label}</b>
         }
       }
     </BridgeTable>
