@@ -115,7 +115,7 @@ These hold for any people, charts, group, dates, length of service and ticked re
 
 **Small bases**
 
-- A rate keeps the person-days that it was given, and is written with a † exactly when those are under ten person-years. A dash never is (rate.stet, wording.stet).
+- A rate keeps the person-days that it was given, and is written with a † exactly when those are under ten person-years. A dash never is (rate.stet, phrase.stet).
 
 ### Where the proofs stop
 

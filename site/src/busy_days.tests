@@ -3,13 +3,14 @@
 import random { Rng }
 import ./figures/bridge_rows
 import ./figures/career
-import ./figures/finding
+import ./figures/finding { words_of }
 import ./figures/monthly
 import ./figures/people_rows
+import ./figures/phrase { Phrase }
 import ./figures/reason_rows
 import ./figures/reorg_rows
 import ./figures/sunburst
-import ./figures/wording { coming_or_going, percent }
+import ./figures/wording { coming_or_going }
 import ./invent/company { Company }
 import ./roll_call {
   Question, Tally, by_reason, first_day_of, lines_under, listing, seats_on, tally, team_of,
@@ -110,11 +111,11 @@ test "a bridge's row, rates and all, agrees with the roll call" (asked: Case) {
   company = busy_company(asked.seed)
   period = calendar.months(asked.first, asked.last)
   columns = "start hire transfer_in redrawn_in aged_in departure other_exit transfer_out "
-    + "redrawn_out aged_out end turnover apparent"
+    + "redrawn_out aged_out end turnover.percent apparent.percent"
   for group in groups {
     (scope, expected) = (asked.scope(company, group), tally(company, asked.question(group)))
     row = bridge_rows.row("Row", :total, Bridge(scope, company.people, period))
-    expect "Row {columns.words().list().map(field => row.cell(field)).join(" ")}"
+    expect "Row {columns.words().list().map(field => row.cell(field).written()).join(" ")}"
       == Tally { ..expected, shows_aging: true, shows_other_exits: true }.table_row("Row")
     expect ledger.moves_inside(scope, company.people, period) == expected.moves_inside
   }
@@ -137,7 +138,7 @@ test "each reason's count and rate agree with the roll call" (asked: Case) {
     scope = asked.scope(company, group)
     base = Bridge(scope, company.people, period).person_days
     found = exits.by_reason(scope, company.people, period, base)
-    expect found.map(it => "{it.count} {percent(it.rate)}")
+    expect found.map(it => "{it.count} {Phrase.rate(it.rate).written()}")
       == by_reason(company, asked.question(group))
   }
 }
@@ -309,7 +310,7 @@ test "the headline says that the charts read the same exactly when their rows do
       )
     )
     panel = reason_rows.rows(sides[0], sides[1])
-    said = finding.about_group(group, company.history, bridges[0], bridges[1], panel).words
+    said = words_of(finding.about_group(group, company.history, bridges[0], bridges[1], panel))
     expect said.contains("reads the same") == (rows[0] == rows[1])
   }
 }
@@ -327,5 +328,5 @@ test "the company's headline names the division that the roll call puts highest"
   if tally(company, asked.question(:company)).departures == 0 { expected = "Nobody" }
   period = calendar.months(asked.first, asked.last)
   divisions = groups_inside.during(asked.scope(company, :company), company.people, period)
-  expect finding.about_ticked_reasons(divisions, asked.reasons).words.starts_with(expected)
+  expect words_of(finding.about_ticked_reasons(divisions, asked.reasons)).starts_with(expected)
 }

@@ -6,7 +6,8 @@ import ../rules/groups_inside { ParentChange }
 import ../rules/history { History }
 import ../rules/rate { Rate }
 import ../rules/units { Group }
-import ./wording { percent, signed, unmarked }
+import ./phrase { Phrase }
+import ./wording { signed }
 
 // What a row is about. The table of redrawing has the first two, and "Groups inside" the others.
 pub type Subject =
@@ -16,8 +17,7 @@ pub type Subject =
   | total
 
 // The table finds its columns by name, so each flow has a field that's named after it. Leavers are
-// negative, so that every row adds up from left to right. The rates are kept apart from their
-// base, `person_days`, so that the table sorts them by their numbers.
+// negative, so that every row adds up from left to right.
 pub data Row {
   label: Text,
   subject: Subject,
@@ -32,9 +32,11 @@ pub data Row {
   redrawn_out: Int,
   aged_out: Int,
   end: Int,
-  turnover: F64? = none,
-  apparent: F64? = none,
-  person_days: Int = 0,
+  turnover: Rate? = none,
+  apparent: Rate? = none,
+  // A reorganization's row has no rates, but the difference that it makes to each.
+  turnover_points: F64? = none,
+  apparent_points: F64? = none,
 }
 
 pub Row is fields.Fields
@@ -78,25 +80,12 @@ fn counted(label: Str, subject: Subject, start: Int, end: Int, count: fn(Flow) -
 pub fn row(label: Str, subject: Subject, source: Bridge) -> Row {
   claim result.start == source.start and result.end == source.end and adds_up_across(result)
   claim every flow: Flow { column(result, flow) == flow.sign * source.count(flow) }
-  claim result.person_days == source.person_days
+  claim every rate in [result.turnover, result.apparent] {
+    (rate?.person_days else 0) == source.person_days
+  }
 
   counts = counted(label, subject, source.start, source.end, flow => source.count(flow))
-  Row {
-    ..counts,
-    turnover: source.turnover()?.percent,
-    apparent: source.apparent_turnover()?.percent,
-    person_days: source.person_days,
-  }
-}
-
-// Whether two bridges' rows have the same figures. Their person-days may still differ, since those
-// only show through the rounded rates.
-pub fn read_the_same(one: Bridge, other: Bridge) -> Bool {
-  one.start == other.start
-    and one.end == other.end
-    and Flow.all.all(flow => one.count(flow) == other.count(flow))
-    and unmarked(percent(one.turnover())) == unmarked(percent(other.turnover()))
-    and unmarked(percent(one.apparent_turnover())) == unmarked(percent(other.apparent_turnover()))
+  Row { ..counts, turnover: source.turnover(), apparent: source.apparent_turnover() }
 }
 
 spec fn is_gap(shown: Row, before: Bridge, after: Bridge) -> Bool {
@@ -113,8 +102,8 @@ fn difference(label: Str, index: Int, before: Bridge, after: Bridge) -> Row {
   (start, end) = (after.start - before.start, after.end - before.end)
   Row {
     ..counted(label, :reorg(index), start, end, flow => after.count(flow) - before.count(flow)),
-    turnover: points_between(before.turnover(), after.turnover()),
-    apparent: points_between(before.apparent_turnover(), after.apparent_turnover()),
+    turnover_points: points_between(before.turnover(), after.turnover()),
+    apparent_points: points_between(before.apparent_turnover(), after.apparent_turnover()),
   }
 }
 
@@ -158,13 +147,17 @@ pub fn effects(history: History, stages: [Bridge]) -> List<Row> {
   rows
 }
 
-pub fn Row.cell(self, field: Str) -> Text {
+// A rate's column is named for the number inside it, which is what the table sorts by.
+pub fn Row.cell(self, field: Str) -> Phrase {
   is_difference = @subject is :reorg(_)
-  match fields.values(self).first_where(it => it.name == field)?.value {
-    some(:int(count)) if is_difference or Flow.from_name(field) is not none => signed(count)
-    some(:int(count)) => count.with_commas()
-    some(:float(gap)) if is_difference => wording.points(gap)
-    some(:float(rate)) => percent(Rate { percent: rate, person_days: @person_days })
-    else => percent(none)
+  match field {
+    "turnover.percent" => if is_difference { :points(@turnover_points) } else { :rate(@turnover) }
+    "apparent.percent" => if is_difference { :points(@apparent_points) } else { :rate(@apparent) }
+    else => {
+      some(:int(count)) = fields.values(self).first_where(it => it.name == field)?.value
+        else panic("no count has that name")
+      is_change = is_difference or Flow.from_name(field) is not none
+      :words(if is_change { signed(count) } else { count.with_commas() })
+    }
   }
 }

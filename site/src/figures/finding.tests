@@ -8,6 +8,8 @@ import ../rules/scope { Scope }
 import ../rules/service { Service }
 import ../rules/units { Team }
 
+pub fn words_of(found: Finding) -> Text { found.phrases.map(phrase => phrase.written()).join("") }
+
 // One person's hire and exit, in weeks. The first is counted from 1 January 2023.
 data Stay { hired: Int where -1 <= it <= 2, length: Int where 1 <= it <= 8, reason: Reason }
 
@@ -33,7 +35,7 @@ fn headline(scope: Scope, people: [Person], period: Period) -> Text {
     exits.by_reason(scope, people, period, then.person_days),
     exits.by_reason(restated, people, period, today.person_days),
   )
-  about_group(scope.group, scope.history, then, today, panel).words
+  words_of(about_group(scope.group, scope.history, then, today, panel))
 }
 
 // With one person in each department, the two bridges often have the same counts, though from
@@ -79,7 +81,7 @@ test "a mark alone isn't a difference between the charts" {
   people.push(Person.hire(21, "Someone", :warehouse, period.last - 2))
   then = Bridge(Scope { history: copy history, group }, people, period)
   today = Bridge(Scope { history: history.restated(), group }, people, period)
-  expect [percent(then.turnover()), percent(today.turnover())] == ["0.0%†", "0.0%"]
+  expect [then, today].map(it => Phrase.rate(it.turnover()).written()) == ["0.0%†", "0.0%"]
   expect headline(Scope { history, group }, people, period).contains("reads the same")
 }
 
@@ -104,10 +106,8 @@ fn company_headline(stays: [(Team, Stay)]) -> Text {
     reasons: Reasons { ..all_reasons, retired: false },
   }
 
-  about_ticked_reasons(
-    groups_inside.during(scope, people, calendar.months(12, 12)),
-    scope.reasons,
-  ).words
+  divisions = groups_inside.during(scope, people, calendar.months(12, 12))
+  words_of(about_ticked_reasons(divisions, scope.reasons))
 }
 
 test "a tie for the highest turnover goes to the first in the alphabet, and not on the chart" {

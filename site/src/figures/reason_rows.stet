@@ -2,21 +2,17 @@
 import fields
 import ../rules/exits { Exits }
 import ../rules/person { Reason }
-import ./wording { percent, unmarked }
+import ../rules/rate { Rate }
 
-pub data Row { reason: Reason, count: Int, rate: Text, other_count: Int, other_rate: Text }
+pub data Row { reason: Reason, count: Int, rate: Rate?, other_count: Int, other_rate: Rate? }
 pub Row is fields.Fields
 
 pub fn rows(shown: [Exits], other: [Exits]) -> List<Row> {
   List.filled_by(shown.size, at => Row {
     reason: shown[at].reason,
     count: shown[at].count,
-    rate: percent(shown[at].rate),
+    rate: shown[at].rate,
     other_count: other[at].count,
-    other_rate: percent(other[at].rate),
+    other_rate: other[at].rate,
   })
-}
-
-pub fn Row.reads_the_same(self) -> Bool {
-  @count == @other_count and unmarked(@rate) == unmarked(@other_rate)
 }

@@ -110,7 +110,8 @@ pub proof fn groups_that_stay_inside_add_up_to_the_total(
   claim inside.sum(group => days_worked(Scope { ..scope, group }, people, eve, last))
     == days_worked(scope, people, eve, last)
   claim if counterpart(flow) is some(opposite) {
-    excess(flow, scope, inside, people, eve, last) == excess(opposite, scope, inside, people, eve, last)
+    excess(flow, scope, inside, people, eve, last)
+      == excess(opposite, scope, inside, people, eve, last)
   } else {
     pooled(flow, scope, inside, people, eve, last) == total_times(flow, scope, people, eve, last)
   }

@@ -1,5 +1,6 @@
 import extra/data_table { Column }
 import ../figures/bridge_rows { Row }
+import ../figures/phrase { Phrase }
 import ../rules/crossing { Flow }
 import ../state
 import ./small_base { Marked, SmallBaseNote }
@@ -7,7 +8,7 @@ import ./small_base { Marked, SmallBaseNote }
 fn columns_for(heading: Str, flows: [Flow], sortable: Bool) -> List<Column> {
   var figures: List<(Text, Text)> = [("start", "Start")]
   for flow in flows { figures.push((flow.name, flow.label)) }
-  figures.append([("end", "End"), ("turnover", "Turnover"), ("apparent", "Apparent")])
+  figures.append([("end", "End"), ("turnover.percent", "Turnover"), ("apparent.percent", "Apparent")])
   [data_table.column("label", heading, sortable: sortable, cell_class: "wrap")].list()
     + figures.map(
       ((field, label)) => data_table.column(field, label, sortable: sortable, numeric: true)
@@ -30,8 +31,8 @@ pub view BridgeTable(rows: List<Row>, label: Str, heading: Str, sortable: Bool, 
               if field == "label" {
                 name(row)
               } else {
-                text = row.cell(field)
-                <span class.zero={text == "0"}><Marked text={text}/></span>
+                figure = row.cell(field)
+                <span class.zero={figure.written() == "0"}><Marked phrase={figure}/></span>
               }
             }
           </data_table.TableRow>
@@ -39,5 +40,5 @@ pub view BridgeTable(rows: List<Row>, label: Str, heading: Str, sortable: Bool, 
       }
     </data_table.Table>
   </div>
-  <SmallBaseNote figures={rows.map(row => row.cell("turnover"))}/>
+  <SmallBaseNote near={rows.map(row => Phrase.rate(row.turnover))}/>
 }

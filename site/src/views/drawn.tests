@@ -36,7 +36,8 @@ pub fn expect_column(
 
   expect tab.count(css("{column} .other")) == Int(dot.person_days > 0)
   if dot.person_days > 0 {
-    expect percentage(tab, "{column} .other", "bottom").is_near(height(dot, dot.departures, top), 0.01)
+    expect percentage(tab, "{column} .other", "bottom")
+      .is_near(height(dot, dot.departures, top), 0.01)
   }
 
   expect tab.count(css("{column} .foot .small-base")) == Int(1 <= bar.person_days <= 3652)

@@ -13,7 +13,9 @@ pub view Headline() {
     if state.has_other_exits {
       <small>"Turnover counts only {people_who(state.ticked)}."</small>
     }
-    <span><Marked text={state.headline.words}/></span>
+    <span>
+      for at, phrase in state.headline.phrases key at { <Marked phrase={phrase}/> }
+    </span>
     " "
     match state.headline.lead {
       some(:group(group)) => <button class="link" on.click={state.select_group(group)}>

@@ -12,7 +12,7 @@ label { width: max-content; margin: 0 0 0 0.3rem; color: var(--foreground); font
 /* The figures have room for their usual lengths, so the bars stay put under a brush. */
 .rate { display: inline-block; min-width: 4.3em; }
 .other { display: inline-block; min-width: 7.2em; color: var(--muted-foreground); font-size: 0.78rem; }
-.same { padding-inline: 0.25em; }
+.other :global(.same) { padding-inline: 0.25em; }
 
 .count { display: flex; align-items: center; justify-content: end; gap: 0.2rem; width: 100%; min-height: 1.75rem; }
 .count:hover .track { background: color-mix(in srgb, var(--basis) 7%, transparent); }

@@ -1,11 +1,12 @@
 import extra/data_table
 import ../figures/axis { Axis }
+import ../figures/phrase { Phrase }
 import ../figures/reason_rows { Row }
-import ../figures/wording { is_marked, unmarked }
+import ../figures/wording
 import ../rules/person { Reason }
 import ../state
 import ./details_panel
-import ./small_base { Marked, SmallBaseMark, SmallBaseNote }
+import ./small_base { Compared, Marked, SmallBaseNote }
 
 pub view ReasonsPanel() {
   live rows = state.by_reason
@@ -13,7 +14,7 @@ pub view ReasonsPanel() {
   live columns = [
     data_table.column("reason", "Reason", sortable: false),
     data_table.column("count", "People", sortable: false),
-    data_table.column("rate", "Per year", sortable: false, numeric: true),
+    data_table.column("rate.percent", "Per year", sortable: false, numeric: true),
     data_table.column("other_count", state.other_basis, sortable: false),
   ]
   live table = data_table.table(@rows, row => row.reason.name, @columns)
@@ -28,16 +29,21 @@ pub view ReasonsPanel() {
         match field {
           "reason" => <Tick reason={row.reason}/>
           "count" => <Count row={row} scale={Axis { step: @peak, top: @peak }}/>
-          "rate" => <span class="rate"><Marked text={row.rate}/></span>
+          "rate.percent" => <span class="rate"><Marked phrase={:rate(row.rate)}/></span>
           else => <span class="other">
-            <Compared shown={row.count.with_commas()} other={row.other_count.with_commas()}/>
+            <Compared
+              shown={:words(row.count.with_commas())}
+              other={:words(row.other_count.with_commas())}
+            />
             " "
-            <span class="rate"><Compared shown={row.rate} other={row.other_rate}/></span>
+            <span class="rate">
+              <Compared shown={:rate(row.rate)} other={:rate(row.other_rate)}/>
+            </span>
           </span>
         }
       }
     </data_table.Table>
-    <SmallBaseNote figures={@rows.flat_map(row => [row.rate, row.other_rate])}/>
+    <SmallBaseNote near={@rows.flat_map(row => [Phrase.rate(row.rate), :rate(row.other_rate)])}/>
   </section>
 }
 
@@ -71,16 +77,4 @@ view Count(row: Row, scale: Axis) {
     </span>
     <b>{row.count.with_commas()}</b>
   </button>
-}
-
-// Draws the other chart's figure. Only a figure that differs is amber, and never its mark.
-view Compared(shown: Str, other: Str) {
-  live figure = unmarked(other)
-
-  if @figure == unmarked(shown) {
-    <span class="same">{@figure}</span>
-  } else {
-    <mark>{@figure}</mark>
-  }
-  if is_marked(other) { <SmallBaseMark/> }
 }

@@ -2,6 +2,7 @@ import test_tabs { BrowserTab, css, open_tab }
 import ../invent/company { invent }
 import ../roll_call { Question }
 import ./drawn { expect_column, point_at_cell }
+import ./tables { column }
 
 with test_tabs
 
@@ -98,9 +99,9 @@ test "a bar and its dot are each marked by their own base" {
 
 test "marked rates sort among the others by their numbers" {
   tab = open_tab("/?group=Technology&months=12-14")
-  for (heading, column) in [("Turnover", 0), ("Apparent", 1)] {
+  for (heading, at) in [("Turnover", 0), ("Apparent", 1)] {
     tab.click(css("#details th button", text: heading))
-    with_total = table_rates(tab, "#details").chunks(2).map(row => row[column])
+    with_total = table_rates(tab, "#details").chunks(2).map(row => row[at])
     rates = with_total[..with_total.size - 1]
     expect 0 < rates.count(rate => rate.ends_with("†")) < rates.size
     tenths = rates.map(rate => rate.cut('%').0.replace(".", "").to_int() else panic("not a rate"))
@@ -124,5 +125,14 @@ test "no chart moves or changes size when a drag brings in the lines that explai
     expect tab.bounding_boxes(charts) == before
     tab.press("escape")
     tab.pointer_up()
+  }
+}
+
+test "a dash sorts after every rate, up or down" {
+  set_time_limit(120s)
+  tab = open_tab("/?group=Commercial&months=14-16")
+  for sorted in ["9.1% 17.9% – 12.1%", "17.9% 9.1% – 12.1%"] {
+    tab.click(css("#details th button", text: "Turnover"))
+    expect column(tab, "Turnover").join(" ") == sorted
   }
 }

@@ -1,8 +1,9 @@
-import ../figures/wording { is_marked, people_who, percent, unmarked }
+import ../figures/phrase { Phrase }
+import ../figures/wording { people_who }
 import ../rules/bridge { Bridge }
 import ../rules/reasons { Reasons, all_reasons }
 import ../state
-import ./small_base { Marked, SmallBaseMark, SmallBaseNote }
+import ./small_base { Compared, Marked, SmallBaseNote }
 
 table Figure | label: Str {
   headcount  | "Headcount"
@@ -31,44 +32,39 @@ fn Figure.meaning(self, ticked: Reasons) -> Text {
   }
 }
 
-fn Figure.written(self, bridge: Bridge) -> Text {
+fn Figure.read_from(self, bridge: Bridge) -> Phrase {
   match self {
-    :headcount => "{bridge.start.with_commas()} → {bridge.end.with_commas()}"
-    :turnover => percent(bridge.turnover())
-    :apparent => percent(bridge.apparent_turnover())
-    :departures => bridge.count(:departure).with_commas()
-    :transfers => "{bridge.count(:transfer_in)} in, {bridge.count(:transfer_out)} out"
-    :redrawn => "{bridge.count(:redrawn_in)} in, {bridge.count(:redrawn_out)} out"
+    :headcount => :words("{bridge.start.with_commas()} → {bridge.end.with_commas()}")
+    :turnover => :rate(bridge.turnover())
+    :apparent => :rate(bridge.apparent_turnover())
+    :departures => :words(bridge.count(:departure).with_commas())
+    :transfers => :words("{bridge.count(:transfer_in)} in, {bridge.count(:transfer_out)} out")
+    :redrawn => :words("{bridge.count(:redrawn_in)} in, {bridge.count(:redrawn_out)} out")
   }
 }
 
 pub view Summary() {
   // The note serves the headline too, which may quote the rates of a division.
-  live with_rates = [
-    state.headline.words,
-    percent(state.bridge_then.turnover()),
-    percent(state.bridge_today.turnover()),
-  ]
+  live with_rates = state.headline.phrases
+    + [:rate(state.bridge_then.turnover()), :rate(state.bridge_today.turnover())]
 
   <dl id="summary">
     for figure in Figure.all {
-      shown = figure.written(state.shown_bridge)
-      other = figure.written(state.other_bridge)
+      shown = figure.read_from(state.shown_bridge)
+      other = figure.read_from(state.other_bridge)
       <div>
         <dt tabindex="0" data-tip={figure.meaning(state.ticked)}>{figure.label}</dt>
-        <dd class="figure"><Marked text={shown}/></dd>
+        <dd class="figure"><Marked phrase={shown}/></dd>
         <dd class="other">
-          if shown == other {
+          // Equal rates are both shown if only one has a mark.
+          if shown.written() == other.written() {
             "Same on both charts"
           } else {
-            // Only a figure that differs is amber, and never its mark.
-            words = "{state.other_basis}: {unmarked(other)}"
-            if unmarked(shown) == unmarked(other) { {words} } else { <mark>{words}</mark> }
-            if is_marked(other) { <SmallBaseMark/> }
+            <Compared shown={shown} other={other} prefix="{state.other_basis}: "/>
           }
         </dd>
       </div>
     }
   </dl>
-  <div id="summary-note"><SmallBaseNote figures={@with_rates}/></div>
+  <div id="summary-note"><SmallBaseNote near={@with_rates}/></div>
 }

@@ -1,6 +1,6 @@
 import ../figures/axis { Axis }
+import ../figures/phrase { Phrase }
 import ../figures/turnover { Leavers }
-import ../figures/wording { is_marked, percent, spoken }
 import ../rules/service { Band }
 import ../selection { all_bands, months_label }
 import ../state
@@ -44,7 +44,7 @@ pub view ServicePanel() {
       high_label="Longest service, {Band.all[state.bands.last].label}"
       on.preview={state.preview_bands(value)}
     />
-    <SmallBaseNote figures={(@shown + @other).map(bar => percent(bar.turnover()))}/>
+    <SmallBaseNote near={(@shown + @other).map(bar => Phrase.rate(bar.turnover()))}/>
   </section>
 }
 
@@ -81,7 +81,7 @@ pub view LeaversPanel() {
     <div class="labels">
       for step in @steps key step.first { <span>{turnover.step_label(step, state.months)}</span> }
     </div>
-    <SmallBaseNote figures={(@shown + @other).map(bar => percent(bar.turnover()))}/>
+    <SmallBaseNote near={(@shown + @other).map(bar => Phrase.rate(bar.turnover()))}/>
     <p class="note" class.unneeded={@shown.all(bar => bar.redrawn == 0)}>
       "Tags count people redrawn out, who aren’t in the rates."
     </p>
@@ -92,15 +92,15 @@ view Legend(shown: Leavers, other: Leavers) {
   <ul class="legend">
     <li class="title">{shown.title}</li>
     <li>
-      <i class="flow-departure"></i>"Departures " <b><Marked text={percent(shown.turnover())}/></b>
+      <i class="flow-departure"></i>"Departures " <b><Marked phrase={:rate(shown.turnover())}/></b>
     </li>
     <li>
       <i class="flow-transfer_out"></i>
       "Transfers out "
-      <b><Marked text={percent(shown.transfer_rate())}/></b>
+      <b><Marked phrase={:rate(shown.transfer_rate())}/></b>
     </li>
     <li>
-      <i class="other"></i>"{state.other_basis} " <b><Marked text={percent(other.turnover())}/></b>
+      <i class="other"></i>"{state.other_basis} " <b><Marked phrase={:rate(other.turnover())}/></b>
     </li>
   </ul>
 }
@@ -108,12 +108,13 @@ view Legend(shown: Leavers, other: Leavers) {
 view Bars(shown: [Leavers], other: [Leavers], axis: Axis, on.point: Int?) {
   <div class="bars" on.pointerleave={on.point(none)}>
     for at, bar in shown key at {
-      (departures, dot) = (percent(bar.turnover()), percent(other[at].turnover()))
-      rates = "departures {departures}, transfers out {percent(bar.transfer_rate())}"
+      (departures, dot) = (Phrase.rate(bar.turnover()), Phrase.rate(other[at].turnover()))
+      transfers = Phrase.rate(bar.transfer_rate())
+      rates = "departures {departures.spoken()}, transfers out {transfers.spoken()}"
       <div
         class="column"
         role="img"
-        aria-label={spoken("{bar.title}: {rates}. {state.other_basis}: departures {dot}")}
+        aria-label="{bar.title}: {rates}. {state.other_basis}: departures {dot.spoken()}"
         on.pointermove={on.point(at)}
       >
         <div
@@ -124,15 +125,15 @@ view Bars(shown: [Leavers], other: [Leavers], axis: Axis, on.point: Int?) {
           class="flow-transfer_out"
           style.height="{axis.height(bar.transfer_rate()?.percent else 0.0)}%"
         ></div>
-        if is_marked(departures) { <span class="foot"><SmallBaseMark/></span> }
+        if departures.is_marked() { <span class="foot"><SmallBaseMark/></span> }
         if bar.redrawn > 0 { <b class="tag">"−{bar.redrawn}"</b> }
         if other[at].turnover() is some(rate) {
           <i
             class="other"
-            class.marked={is_marked(dot)}
+            class.marked={dot.is_marked()}
             style.bottom="{axis.height(rate.percent)}%"
           >
-            if is_marked(dot) { <SmallBaseMark/> }
+            if dot.is_marked() { <SmallBaseMark/> }
           </i>
         }
       </div>
