@@ -62,3 +62,28 @@ test "at any size, every jump lands on the start of what it leads to" {
   tab.tap("See the causes")
   expect_start_in_view(tab, "#restatement", height)
 }
+
+test "each jump has its own stopping place, and all but \"See the causes\" take the focus" {
+  set_time_limit(120s)
+  (width, height, do_causes_fit) = each((768, 1024, true), (1024, 500, false))
+  tab = open_at("/?group=Commercial", width, height)
+  tab.press_in(css("#bridge .flow-departure button"), "enter")
+  wait(1s)
+  expect tab.is_focused(css("#details")) and clearance(tab, "#details").is_near(8.0, 1.0)
+
+  tab.tap(role(:tab, "Reorganizations"))
+  tab.press_in("Support moves under Commercial", "enter")
+  wait(1s)
+  expect tab.is_focused(css("#headline")) and tab.bounding_box(css("h1")).y > 0.0
+
+  // If the table fits the window, the page only goes far enough to show its foot.
+  tab.press_in("See the causes", "enter")
+  wait(1s)
+  causes = tab.bounding_box(css("#restatement"))
+  expect tab.is_focused("See the causes")
+  if do_causes_fit {
+    expect (causes.y + causes.height).is_near(F64(height) - 16.0, 1.0)
+  } else {
+    expect clearance(tab, "#restatement").is_near(8.0, 1.0)
+  }
+}
