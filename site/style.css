@@ -35,9 +35,21 @@ main {
 
 main.restated { --basis: var(--primary-text); --other-basis: light-dark(#37414f, #c5ccd6); }
 
-/* A control that gets the focus is scrolled clear of the toolbar, which is tallest on a phone. */
+/* Scrolling. These are all the margins that keep things clear of the toolbar, which sticks to the
+   top of the window. Where two apply, the later one wins. */
+
+/* The browser scrolls a focused control by itself, so nothing is measured first. These clear a
+   phone's toolbar, which is the tallest, and has one more line while a reason is unticked. */
 :where(main > :not(.toolbar) *) { scroll-margin-top: 11.5rem; }
 :where(.toolbar:has(.with-reasons) ~ * *) { scroll-margin-top: 13.7rem; }
+
+/* A jump to a panel measures the toolbar (jumps.stet). The 9rem is only for an address that ends in
+   a panel's id, such as /#bridge. */
+.panel { scroll-margin-block: var(--below-toolbar, 9rem) 1rem; }
+
+/* This is room for the masthead too, so a jump up to the headline shows the top of the page. The
+   measure wouldn't do, since that jump changes the selection, and so the toolbar's height. */
+#headline { scroll-margin-top: 20rem; }
 
 .flow-hire { --fill: var(--hire); }
 .flow-departure { --fill: var(--departure); }
@@ -58,14 +70,13 @@ mark { padding: 0 0.25em; border-radius: 3px; background: var(--warning-soft); c
 .masthead h1 { font: 600 1.7rem / 1.15 var(--serif); letter-spacing: -0.01em; }
 .masthead p { margin: 0; color: var(--muted-foreground); }
 
-#headline { margin: 0; scroll-margin-top: 20rem; outline: none; font: 1.3rem / 1.35 var(--serif); }
+#headline { margin: 0; outline: none; font: 1.3rem / 1.35 var(--serif); }
 #headline small { display: block; color: var(--foreground); font: italic 1rem / 1.35 var(--serif); }
 #headline button { font: 600 0.95rem var(--font-sans); }
 
 .panel {
   --background: var(--card);
   outline: none;
-  scroll-margin-block: 9rem 1rem;
   display: flex;
   flex-direction: column;
   gap: 0.5rem;

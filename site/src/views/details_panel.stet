@@ -4,9 +4,9 @@ import ../rules/crossing { Flow }
 import ../rules/person { Reason }
 import ../state
 import ./groups_inside_table { GroupsInsideTable }
+import ./jumps { jump_to }
 import ./people_table { PeopleTable }
 import ./reorgs_table { ReorgsTable }
-import ./toolbar
 
 table Listing | label: Str {
   groups      | "Groups inside"
@@ -42,9 +42,7 @@ pub fn list_exits(reason: Reason) { list_only("reason", reason.name) }
 fn list_only(field: Str, value: Str) {
   @listing = :people
   @people_query = everyone.with_filter_value(field, value)
-  Window.focus("details")
-  toolbar.leave_room_above("details")
-  Window.scroll_to("details")
+  jump_to(:list)
 }
 
 pub view DetailsPanel() {

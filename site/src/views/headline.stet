@@ -1,12 +1,7 @@
 import ../figures/wording { people_who }
 import ../state
+import ./jumps { jump_to }
 import ./small_base { Marked }
-import ./toolbar
-
-fn show_causes() {
-  toolbar.leave_room_above("restatement")
-  Window.scroll_into_view("restatement")
-}
 
 pub view Headline() {
   <p id="headline" tabindex="-1">
@@ -21,7 +16,9 @@ pub view Headline() {
       some(:group(group)) => <button class="link" on.click={state.select_group(group)}>
         "Look at {group.label()}"
       </button>
-      some(:restatement) => <button class="link" on.click={show_causes()}>"See the causes"</button>
+      some(:restatement) => <button class="link" on.click={jump_to(:causes)}>
+        "See the causes"
+      </button>
       none => {}
     }
   </p>

@@ -2,6 +2,7 @@ import extra/data_table
 import ../figures/reorg_rows
 import ../rules/calendar
 import ../state
+import ./jumps { jump_to }
 
 pub view ReorgsTable() {
   live columns = [
@@ -18,8 +19,7 @@ pub view ReorgsTable() {
       reorg_rows.loser(state.history, index),
       reorg_rows.year_around(state.history, index),
     )
-    Window.focus("headline")
-    Window.scroll_into_view("headline")
+    jump_to(:headline)
   }
 
   <data_table.Table table={@table} label="All reorganizations">

@@ -1,4 +1,3 @@
-import browser
 import icons { Icon }
 import text_search
 import widgets/combobox
@@ -57,13 +56,6 @@ pub view Toolbar() {
       "Restate on today’s chart"
     </label>
   </div>
-}
-
-// Makes a scroll to this panel stop just short of the toolbar. That has to be measured, since it
-// wraps to suit the window, the trail and the ticked reasons.
-pub fn leave_room_above(id: Literal) {
-  height = document.element(".toolbar").get_bounding_client_rect().height
-  document.element("#{id}").style.set_property("scroll-margin-top", "{height + 8.0}px")
 }
 
 // This also finds the departments that have closed, or hadn't yet opened, which the sunburst can't
