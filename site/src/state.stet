@@ -41,12 +41,11 @@ pub live people = @invented.people
 pub live history = @invented.history
 pub live period = period_of(@months)
 
-// There are no other exits unless a reason is unticked.
-pub live listed_flows = Flow.all.filter(flow => @has_other_exits or flow != :other_exit)
+// The lines that the list's filter offers. There are no other exits unless a reason is unticked.
+pub live filter_flows = Flow.all.filter(flow => @has_other_exits or flow != :other_exit)
 
-// Nobody ages in or out unless a length of service is selected.
-pub live flows =
-  @listed_flows.filter(flow => @bands != all_bands or flow is not :aged_in | :aged_out)
+// The lines that a bridge shows. Nobody ages in or out unless a length of service is selected.
+pub live bridge_flows = @filter_flows.filter(flow => @bands != all_bands or not flow.is_aging())
 
 pub live scope_then = Scope {
   history: @history,

@@ -6,7 +6,7 @@ import ../rules/ledger
 import ../rules/person { Person }
 import ../rules/scope { Scope }
 import ../rules/service { Band }
-import ./people_rows { exit_label, place }
+import ./wording { exit_label, place }
 
 // `flow` is none if the bridge doesn't count the event.
 pub data Event { day: Day, title: Text, place: Text, flow: Flow? = none }
@@ -23,8 +23,9 @@ pub fn events(scope: Scope, person: Person, period: Period) -> List<Event> {
   recorded = on_record(person, scope.history)
   crossings = ledger.crossings_of(scope, person, period)
   counted = crossings.map(it => step_for(it, person, scope.history, recorded))
-  others =
-    recorded.filter(event => not crossings.any(it => it.day == event.day and not is_aging(it)))
+  others = recorded.filter(
+    event => not crossings.any(it => it.day == event.day and not it.flow.is_aging())
+  )
 
   spec (counted_part, other_part) = (counted, others)
 
@@ -67,19 +68,17 @@ proof fn one_crossing_each_time(
   if period.has(day) {
     // The day and the flow settle the teams, so only one crossing could have them.
     from = person.team_on(day - 1)
-    to = if flow is :aged_in | :aged_out { from } else { person.team_on(day) }
+    to = if flow.is_aging() { from } else { person.team_on(day) }
     only = Crossing { person_id: person.id, day, flow, from, to }
     count_same(crossings, it => it.day == day and it.flow == flow, it => it == only)
   }
 }
 
-fn is_aging(crossing: Crossing) -> Bool { crossing.flow is :aged_in | :aged_out }
-
 fn step_for(crossing: Crossing, person: Person, history: History, recorded: [Event]) -> Event {
   claim result.day == crossing.day and result.flow == crossing.flow
 
   (day, flow) = (crossing.day, crossing.flow)
-  if is_aging(crossing) and crossing.from is some(team) {
+  if flow.is_aging() and crossing.from is some(team) {
     band = Band.all.first_where(it => it.least == day - person.hired())
       else panic("no band begins at that length of service")
     title = "Reached {band.start} of service"

@@ -8,7 +8,7 @@ import ../rules/history { History }
 import ../rules/ledger
 import ../rules/person { Person, Reason, are_numbered }
 import ../rules/scope { Scope }
-import ../rules/units { Team }
+import ./wording { exit_label, place }
 
 pub type Years = Decimal(1)
 
@@ -54,28 +54,18 @@ fn row(crossing: Crossing, person: Person, history: History) -> Row {
   (eve, day) = (crossing.day - 1, crossing.day)
 
   // Service grows before the chart is redrawn, if both fall on one day.
-  to_day = if crossing.flow is :aged_in | :aged_out { eve } else { day }
+  to_day = if crossing.flow.is_aging() { eve } else { day }
   years = F64(day - person.hired()) / calendar.days_in_year
   Row {
     person_id: person.id,
     name: person.name,
     date: calendar.date_of(day),
     flow: crossing.flow,
-    reason: if crossing.flow is :departure | :other_exit {
-      person.reason_for_leaving
-    } else {
-      none
-    },
+    reason: if crossing.flow.is_exit() { person.reason_for_leaving } else { none },
     from: crossing.from.map(team => place(history, team, eve)) else "New hire",
     to: crossing.to.map(team => place(history, team, to_day)) else exit_label(person),
     years: Years.from_float(years, :half_even) else panic("nobody serves for that long"),
   }
-}
-
-pub fn exit_label(person: Person) -> Text { person.reason_for_leaving?.label else "Left" }
-
-pub fn place(history: History, team: Team, day: Day) -> Text {
-  history.chart_on(day).path_to(:team(team))[1..].map(group => group.label()).join(" › ")
 }
 
 pub fn as_csv(listed: [Row]) -> Text {

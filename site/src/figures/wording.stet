@@ -1,9 +1,10 @@
-// How counts and reasons are written. Rates are in phrase.stet.
-import ../rules/calendar
+// How counts, places and reasons are written. Rates are in phrase.stet.
+import ../rules/calendar { Day }
 import ../rules/groups_inside { ParentChange }
-import ../rules/person { Reason }
+import ../rules/history { History }
+import ../rules/person { Person, Reason }
 import ../rules/reasons { Reasons }
-import ../rules/units { Group }
+import ../rules/units { Group, Team }
 
 pub fn signed(count: Int) -> Text {
   sign = if count > 0 { "+" } else if count < 0 { "−" } else { "" }
@@ -11,6 +12,11 @@ pub fn signed(count: Int) -> Text {
 }
 
 pub fn people(count: Int) -> Text { count.with_noun("person", "people") }
+
+// As in "Commercial › Sales › Retail".
+pub fn place(history: History, team: Team, day: Day) -> Text {
+  history.chart_on(day).path_to(:team(team))[1..].map(group => group.label()).join(" › ")
+}
 
 // Tells a change of parent from the side of `group`, which is the old parent or the new one.
 pub fn coming_or_going(change: ParentChange, group: Group) -> Text {
@@ -20,6 +26,10 @@ pub fn coming_or_going(change: ParentChange, group: Group) -> Text {
   } else {
     "Moved to {change.to.label()} on {day}"
   }
+}
+
+pub fn exit_label(leaver: Person) -> Text {
+  leaver.reason_for_leaving?.label else panic("everyone who has left has a reason")
 }
 
 table verb(reason: Reason) -> Str {

@@ -17,6 +17,11 @@ pub table Flow | label: Str      | sign: Int {
   aged_out     | "Aged out"      | -1
 }
 
+// Claims and spec functions spell these two out, so that a slip here can't change them too.
+pub fn Flow.is_aging(self) -> Bool { self is :aged_in | :aged_out }
+
+pub fn Flow.is_exit(self) -> Bool { self is :departure | :other_exit }
+
 // `from` is none for a hire, and `to` for an exit. They're the same when someone ages in or out.
 pub data Crossing { person_id: Int, day: Day, flow: Flow, from: Team?, to: Team? }
 

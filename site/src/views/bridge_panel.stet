@@ -9,7 +9,7 @@ import ./details_panel
 
 pub view BridgePanel() {
   live has_aging = state.bands != all_bands
-  live steps = waterfall.steps(state.shown_bridge, state.flows)
+  live steps = waterfall.steps(state.shown_bridge, state.bridge_flows)
   live peak = max(@steps.map(step => step.after).max() else 0, 1)
   live scale = Axis { step: @peak, top: @peak }
   live moves = ledger.moves_inside(state.shown_scope, state.people, state.period)

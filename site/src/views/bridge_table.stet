@@ -17,7 +17,7 @@ fn columns_for(heading: Str, flows: [Flow], sortable: Bool) -> List<Column> {
 
 // `name` draws each row's first cell. A total stays last, however the rest are sorted.
 pub view BridgeTable(rows: List<Row>, label: Str, heading: Str, sortable: Bool, name: view(Row)) {
-  live columns = columns_for(heading, state.flows, sortable)
+  live columns = columns_for(heading, state.bridge_flows, sortable)
   live table = data_table.table(rows, row => row.label, @columns)
   live total_last = @table.page.sorted_by(line => line.record.subject is :total)
 

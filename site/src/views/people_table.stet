@@ -9,7 +9,7 @@ import ./career_dialog { CareerDialog }
 
 pub view PeopleTable(edit query: Query) {
   var opened: Int? = none
-  live flows = state.listed_flows.map(flow => FilterOption { value: flow.name, label: flow.label })
+  live flows = state.filter_flows.map(flow => FilterOption { value: flow.name, label: flow.label })
   live reasons = Reason.all.map(reason => FilterOption { value: reason.name, label: reason.label })
   live columns = [
     data_table.column("name", "Name"),
