@@ -1,4 +1,4 @@
-import ../figures/axis { Axis }
+import ../figures/axis { Scale }
 import ../figures/waterfall
 import ../figures/wording { signed }
 import ../rules/calendar { Day }
@@ -10,8 +10,7 @@ import ./details_panel
 pub view BridgePanel() {
   live has_aging = state.bands != all_bands
   live steps = waterfall.steps(state.shown_bridge, state.bridge_flows)
-  live peak = max(@steps.map(step => step.after).max() else 0, 1)
-  live scale = Axis { step: @peak, top: @peak }
+  live scale = Scale.fitting(@steps.map(step => step.after))
   live moves = ledger.moves_inside(state.shown_scope, state.people, state.period)
 
   <section class="panel" id="bridge">
@@ -25,8 +24,8 @@ pub view BridgePanel() {
         <li
           class="flow-{step.flow.name}"
           class.falling={step.flow.sign < 0}
-          style.--base="{@scale.height(F64(min(step.before, step.after)))}%"
-          style.--size="{@scale.height(F64((step.after - step.before).abs()))}%"
+          style.--base="{@scale.length(min(step.before, step.after))}%"
+          style.--size="{@scale.length((step.after - step.before).abs())}%"
         >
           <span class="name">{step.flow.label}</span>
           <button
@@ -49,8 +48,8 @@ pub view BridgePanel() {
   </section>
 }
 
-view Total(label: Str, day: Day, count: Int, scale: Axis) {
-  <li class="total" style.--base="0%" style.--size="{scale.height(F64(count))}%">
+view Total(label: Str, day: Day, count: Int, scale: Scale) {
+  <li class="total" style.--base="0%" style.--size="{scale.length(count)}%">
     <span class="name">{label}</span>
     <div class="track" data-tip="At the close of {calendar.day_label(day)}">
       <div class="bar"><b>{count.with_commas()}</b></div>

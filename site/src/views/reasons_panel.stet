@@ -1,5 +1,5 @@
 import extra/data_table
-import ../figures/axis { Axis }
+import ../figures/axis { Scale }
 import ../figures/phrase { Phrase }
 import ../figures/reason_rows { Row }
 import ../figures/wording
@@ -10,7 +10,7 @@ import ./small_base { Compared, Marked, SmallBaseNote }
 
 pub view ReasonsPanel() {
   live rows = state.by_reason
-  live peak = max(@rows.map(row => max(row.count, row.other_count)).max() else 0, 1)
+  live scale = Scale.fitting(@rows.map(row => max(row.count, row.other_count)))
   live columns = [
     data_table.column("reason", "Reason", sortable: false),
     data_table.column("count", "People", sortable: false),
@@ -28,7 +28,7 @@ pub view ReasonsPanel() {
       view cell(row, field) {
         match field {
           "reason" => <Tick reason={row.reason}/>
-          "count" => <Count row={row} scale={Axis { step: @peak, top: @peak }}/>
+          "count" => <Count row={row} scale={@scale}/>
           "rate.percent" => <span class="rate"><Marked phrase={:rate(row.rate)}/></span>
           else => <span class="other">
             <Compared
@@ -60,7 +60,7 @@ view Tick(reason: Reason) {
 }
 
 // A bar has the color of the line of the bridge that its people are on.
-view Count(row: Row, scale: Axis) {
+view Count(row: Row, scale: Scale) {
   live color: Literal = if state.ticked.has(row.reason) {
     "flow-departure"
   } else {
@@ -73,7 +73,7 @@ view Count(row: Row, scale: Axis) {
     on.click={details_panel.list_exits(row.reason)}
   >
     <span class="track">
-      <span class="bar {@color}" style.width="{scale.height(F64(row.count))}%"></span>
+      <span class="bar {@color}" style.width="{scale.length(row.count)}%"></span>
     </span>
     <b>{row.count.with_commas()}</b>
   </button>
