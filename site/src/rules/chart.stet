@@ -223,7 +223,20 @@ pub proof fn closed_groups_take_no_share(chart: Chart, group: Group, listed: [Gr
   }
 }
 
-pub proof fn each_level_has(chart: Chart, team: Team) {
+pub spec fn is_a_level(groups: [Group]) -> Bool {
+  groups == all_divisions or groups == all_departments or groups == all_teams
+}
+
+pub proof fn a_level_shares_out_the_company(chart: Chart, level: [Group]) {
+  require is_a_level(level)
+  claim shares_out(chart, :company, level)
+
+  prove every team: Team { level.count(it => chart.contains(it, team)) == 1 } by {
+    each_level_has(chart, team)
+  }
+}
+
+proof fn each_level_has(chart: Chart, team: Team) {
   claim all_divisions.count(it => chart.contains(it, team)) == 1
   claim all_departments.count(it => chart.contains(it, team)) == 1
   claim all_teams.count(it => chart.contains(it, team)) == 1

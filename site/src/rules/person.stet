@@ -136,3 +136,13 @@ pub proof fn one_stint_begins_at_each_move(person: Person, eve: Day, day: Day) {
   claim person.stints[1..].count(it => it.from == day)
     == Int(person.team_on(eve) is some(from) and person.team_on(day) is some(to) and from != to)
 }
+
+// Stints have no gaps, so a day that's past one of them is in a later one.
+pub proof fn stays_on(person: Person, at: Int, day: Day) {
+  require 0 <= at < person.stints.size and person.stints[at].from <= day
+  require person.latest().until is none
+  decreases person.stints.size - at
+  claim person.team_on(day) is not none
+
+  if not person.stints[at].has(day) { stays_on(person, at + 1, day) }
+}

@@ -34,6 +34,11 @@ pub fn Scope.headcount(self, people: [Person], day: Day) -> Int {
   people.count(person => @counts(person, day))
 }
 
+// Whether the group's staff list has the person on this day, whatever their service.
+pub spec fn is_on_the_list(scope: Scope, person: Person, day: Day) -> Bool {
+  person.team_on(day) is some(team) and scope.has_team(team, day)
+}
+
 // The sum of the headcounts on the days after `eve`, up to `last`.
 pub spec fn days_worked(scope: Scope, people: [Person], eve: Day, last: Day) -> Int {
   decreases max(last - eve, 0)

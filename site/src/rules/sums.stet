@@ -1,8 +1,9 @@
-// How figures add up over neighboring periods, and over neighboring bands of service.
+// How figures add up over neighboring periods and bands of service, and under any ticked reasons.
 import ./calendar { Day }
 import ./crossing { Flow, happens }
 import ./ledger { times, total_times }
 import ./person { Person }
+import ./reasons { Reasons }
 import ./scope { Scope, days_worked }
 import ./service { Service }
 
@@ -78,5 +79,29 @@ pub proof fn lengths_of_service_add_up(
             + people.count(person => happens(flow, senior, person, last - 1, last))
       }
     }
+  }
+}
+
+pub proof fn reasons_change_no_day(
+  scope: Scope,
+  ticked: Reasons,
+  people: [Person],
+  eve: Day,
+  last: Day,
+) {
+  require eve <= last
+  decreases last - eve
+
+  spec other = Scope { ..scope, reasons: ticked }
+  claim days_worked(other, people, eve, last) == days_worked(scope, people, eve, last)
+  claim every flow: Flow {
+    flow is :departure | :other_exit
+      or total_times(flow, other, people, eve, last) == total_times(flow, scope, people, eve, last)
+  }
+
+  if eve < last {
+    reasons_change_no_day(scope, ticked, people, eve, last - 1)
+    the_last_day_adds(scope, people, eve, last)
+    the_last_day_adds(other, people, eve, last)
   }
 }

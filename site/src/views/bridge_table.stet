@@ -8,7 +8,9 @@ import ./small_base { Marked, SmallBaseNote }
 fn columns_for(heading: Str, flows: [Flow], sortable: Bool) -> List<Column> {
   var figures: List<(Text, Text)> = [("start", "Start")]
   for flow in flows { figures.push((flow.name, flow.label)) }
-  figures.append([("end", "End"), ("turnover.percent", "Turnover"), ("apparent.percent", "Apparent")])
+  figures.append([
+    ("end", "End"), ("turnover.percent", "Turnover"), ("apparent.percent", "Apparent"),
+  ])
   [data_table.column("label", heading, sortable: sortable, cell_class: "wrap")].list()
     + figures.map(
       ((field, label)) => data_table.column(field, label, sortable: sortable, numeric: true)
