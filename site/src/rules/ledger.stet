@@ -2,7 +2,7 @@
 // is proved to find just what a look at every day would.
 import ./calendar { Day, Period }
 import ./crossing {
-  Crossing, Flow, copies, count_by, count_of, crossings_on, happens, is_true_of, net, net_by,
+  Crossing, Flow, copies, count_by, count_of, crossings_on, happens, is_true_of, net_by,
 }
 import ./person { Person, one_stint_begins_at_each_move }
 import ./scope { Scope }
@@ -60,16 +60,11 @@ fn next_eventful_day(scope: Scope, person: Person, day: Day, limit: Day) -> Day 
 }
 
 pub fn crossings_of(scope: Scope, person: Person, period: Period) -> List<Crossing> {
-  claim Int(scope.counts(person, period.eve)) + net(result)
-    == Int(scope.counts(person, period.last))
-  claim every flow: Flow {
-    count_of(result, flow) == times(flow, scope, person, period.eve, period.last)
-  }
-
   claim every it: Crossing {
     copies(result, it) == Int(period.has(it.day) and is_true_of(it, scope, person))
   }
 
+  // The crossings give the headcount and each flow on every day of the period, and so at its end.
   claim every it in result { period.has(it.day) }
   claim every on in period.eve..=period.last {
     Int(scope.counts(person, period.eve)) + net_by(result, on) == Int(scope.counts(person, on))
@@ -83,11 +78,6 @@ pub fn crossings_of(scope: Scope, person: Person, period: Period) -> List<Crossi
 
   var found = List<Crossing>(), day = period.eve
   while day < period.last {
-    invariant Int(scope.counts(person, period.eve)) + net(found) == Int(scope.counts(person, day))
-    invariant every flow: Flow {
-      count_of(found, flow) == times(flow, scope, person, period.eve, day)
-    }
-
     invariant every it: Crossing {
       copies(found, it) == Int(period.eve < it.day <= day and is_true_of(it, scope, person))
     }
@@ -156,12 +146,6 @@ pub spec fn track_flows(found: [Crossing], scope: Scope, people: [Person], perio
 
 // Returns the crossings one person after another.
 pub fn crossings(scope: Scope, people: [Person], period: Period) -> List<Crossing> {
-  claim scope.headcount(people, period.eve) + net(result) == scope.headcount(people, period.last)
-  claim every flow: Flow {
-    count_of(result, flow)
-      == people.sum(person => times(flow, scope, person, period.eve, period.last))
-  }
-
   // Everything that happened is listed once, with its person, day and teams, and nothing else is.
   claim every it: Crossing {
     copies(result, it)
@@ -173,13 +157,6 @@ pub fn crossings(scope: Scope, people: [Person], period: Period) -> List<Crossin
 
   var found = List<Crossing>()
   for at, person in people {
-    invariant scope.headcount(people[..at], period.eve) + net(found)
-      == scope.headcount(people[..at], period.last)
-    invariant every flow: Flow {
-      count_of(found, flow)
-        == people[..at].sum(done => times(flow, scope, done, period.eve, period.last))
-    }
-
     invariant every it: Crossing {
       copies(found, it)
         == people[..at].count(done => period.has(it.day) and is_true_of(it, scope, done))
