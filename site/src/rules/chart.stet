@@ -236,7 +236,7 @@ pub proof fn a_level_shares_out_the_company(chart: Chart, level: [Group]) {
   }
 }
 
-proof fn each_level_has(chart: Chart, team: Team) {
+pub proof fn each_level_has(chart: Chart, team: Team) {
   claim all_divisions.count(it => chart.contains(it, team)) == 1
   claim all_departments.count(it => chart.contains(it, team)) == 1
   claim all_teams.count(it => chart.contains(it, team)) == 1
