@@ -1,4 +1,7 @@
 import test_tabs { css, open_tab, wait }
+import ./invent/company { invent }
+import ./roll_call { Question, tally }
+import ./views/tables { column }
 
 with test_tabs
 
@@ -50,4 +53,15 @@ test "the toolbar never hides what has the focus" {
     (focused, toolbar) = (tab.bounding_box(css(":focus")), tab.bounding_box(css(".toolbar")))
     expect focused.y + focused.height / 2.0 > toolbar.y + toolbar.height
   }
+}
+
+test "the README's example runs as shown" {
+  set_time_limit(120s)
+  tab = open_tab("/?group=Customers")
+  expect tab.texts(css("#summary .figure"))
+    == ["215 → 112", "17.1%", "57.2%", "54", "8 in, 11 out", "0 in, 116 out"]
+  tab.click("See the causes")
+  expect column(tab, "Turnover", panel: "#restatement")
+    == ["17.1%", "−7.2 pts", "+3.1 pts", "−0.3 pts", "12.7%"]
+  expect tally(invent(0), Question { group: "Customers" }).person_days / 731 == 158
 }
