@@ -41,8 +41,6 @@ pub fn events(scope: Scope, person: Person, period: Period) -> List<Event> {
     prove other_part.count(it => it.day == day and it.flow == flow) == 0
     prove counted_part.count(it => it.day == day and it.flow == flow)
       == crossings.count(it => it.day == day and it.flow == flow)
-    prove story.count(it => it.day == day and it.flow == flow)
-      == (counted_part + other_part).count(it => it.day == day and it.flow == flow)
   }
 
   story

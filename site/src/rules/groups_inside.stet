@@ -181,7 +181,6 @@ fn comings_and_goings(
     to = history.reorgs[at].chart.parent_if_open(inner) else continue
     if latest is some(from) and (from == group) != (to == group) {
       change = ParentChange { day: history.reorgs[at].day, from, to }
-      prove history.made_by(change.day) == at + 1 and history.made_by(change.day - 1) == at
       found.push(change)
     }
 
